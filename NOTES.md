@@ -1,0 +1,18 @@
+# Notes
+
+## Open questions
+SPEC.md is silent on these. Each says what the library does until the owner decides.
+
+- **Which month links two series that overlap for longer than one?** The newer series' first month. The older one isn't used after that, even for a month that the newer one lacks: two indexes drift apart, so its figure would be a guess.
+- **Can goods be sold on the day that they're bought?** Yes, whichever row comes first, since a date has no time of day.
+- **What about a movement after the closing month?** It's refused, since it isn't part of the stock at closing.
+- **What about returns and credit notes?** There's no such kind of movement, and a negative quantity or amount is refused. The job has to net them against the rows that they correct.
+- **Is the remaining stock value a running balance?** No. It's what is left of each purchase at closing, so that the column adds up to the stock on hand.
+
+## Rules that must always hold
+1. **No cent is lost or made up.** For each product, the restated cost of goods sold plus the remaining stock equals the restated purchases.
+2. **A missing index month is never guessed.**
+3. **A refused call changes nothing.** After an overflow, a sale of stock not held or any other refusal, all my output columns are as I left them.
+4. **I can't sell what I don't hold** on the day of the sale.
+5. **A sale uses up my oldest purchases first.**
+6. **A restated amount is right to the nearest cent,** however many series are spliced, since nothing is rounded along the way.
