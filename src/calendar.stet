@@ -1,0 +1,22 @@
+// Dates and months as an accounting job's columns hold them. Both compare as their numbers do.
+
+import time
+
+// A date as the number YYYYMMDD, such as 20240315. Only `is_date` says that there is such a day.
+pub type Date = Int
+
+// A month as the number YYYYMM, such as 202403. Only `is_month` says that there is such a month.
+pub type Month = Int
+
+// The year needs all four digits. Otherwise a month, or a date with a short year such as 240315,
+// could pass for a date in antiquity.
+pub fn is_date(date: Date) -> Bool {
+  date >= 1000_00_00 and time.Date.of(date / 1_00_00, date / 1_00 % 100, date % 100) is not none
+}
+
+pub fn is_month(month: Month) -> Bool { 1000_00 <= month <= 9999_12 and 1 <= month % 100 <= 12 }
+
+pub fn month_of(date: Date) -> Month { date / 100 }
+
+// Writes a month as in 2024-03.
+pub fn month_text(month: Month) -> Text { "{month / 100}-{(month % 100).zero_pad(2)}" }
