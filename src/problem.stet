@@ -1,6 +1,14 @@
 // Why a call is refused.
 
-// A case that holds a Size names a row of the movements. Rows are counted from 0.
+import ./calendar { Month, month_text }
+
+// One entry of one index series. Both are counted from 0.
+pub data Entry { series: Size, position: Size }
+
+// A series, and the month in which it begins.
+pub data Link { series: Size, month: Month }
+
+// A Size is a row of the movements, or in `bad_series` a series. Both are counted from 0.
 pub type Problem =
   | uneven_columns
   | bad_closing_month
@@ -8,6 +16,12 @@ pub type Problem =
   | bad_quantity(Size)
   | negative_amount(Size)
   | after_closing(Size)
+  | bad_series(Size)
+  | bad_index_month(Entry)
+  | bad_index_level(Entry)
+  | conflicting_levels(Entry)
+  | no_link(Link)
+  | missing_month(Month)
 
 Problem is Shown {
   fn text(self) -> Text {
@@ -18,6 +32,15 @@ Problem is Shown {
       :bad_quantity(row) => "row {row}: the quantity isn't positive"
       :negative_amount(row) => "row {row}: the amount is negative"
       :after_closing(row) => "row {row}: the date is after the closing month"
+      :bad_series(series) => "series {series} needs a level for each month, and at least one month"
+      :bad_index_month(entry) => "{entry.place()}: the month isn't in the form YYYYMM"
+      :bad_index_level(entry) => "{entry.place()}: the level isn't positive"
+      :conflicting_levels(entry) => "{entry.place()}: the month already has another level"
+      :no_link(link) =>
+        "series {link.series} begins in {month_text(link.month)}, which the one before it lacks"
+      :missing_month(month) => "the price index has no level for {month_text(month)}"
     }
   }
 }
+
+fn Entry.place(self) -> Text { "series {@series}, entry {@position}" }
