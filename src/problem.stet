@@ -22,6 +22,8 @@ pub type Problem =
   | conflicting_levels(Entry)
   | no_link(Link)
   | missing_month(Month)
+  | not_held(Size)
+  | overflow(Size)
 
 Problem is Shown {
   fn text(self) -> Text {
@@ -39,6 +41,8 @@ Problem is Shown {
       :no_link(link) =>
         "series {link.series} begins in {month_text(link.month)}, which the one before it lacks"
       :missing_month(month) => "the price index has no level for {month_text(month)}"
+      :not_held(row) => "row {row}: the sale is for more than is in stock on its date"
+      :overflow(row) => "row {row}: a restated amount doesn't fit in 64 bits"
     }
   }
 }

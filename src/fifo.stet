@@ -1,0 +1,74 @@
+// Matches each sale to the oldest purchases of its product: first in, first out.
+
+import ./movements { Kind, Money, Movement }
+import ./problem { Problem }
+
+// What matching has made of one row.
+pub data Line {
+  // The units that a purchase hasn't given to a sale, or that a sale hasn't been given.
+  unmatched: Int,
+  // What a purchase cost, or what the goods in a sale cost.
+  cost: Money,
+  // The value of a purchase's unmatched units. It's 0 for a sale.
+  stock_value: Money,
+}
+
+// Returns a line for each row. The rows' amounts should all be in the same month's money.
+pub fn match_sales(rows: [Movement]) -> List<Line> fails Problem {
+  var lines = rows.map(row => unmatched_line(row))
+  purchases = oldest_first(rows, :purchase)
+
+  // No purchase before this one has anything for the sales that remain.
+  var next = 0
+  for sale in oldest_first(rows, :sale) {
+    while lines[sale].unmatched > 0 {
+      purchase = purchases.get(next) else fail :not_held(sale)
+      if rows[purchase].product < rows[sale].product or lines[purchase].unmatched == 0 {
+        next += 1
+      } else if can_supply(rows[purchase], rows[sale]) {
+        draw(rows, edit lines, purchase, sale)
+      } else {
+        fail :not_held(sale)
+      }
+    }
+  }
+
+  lines
+}
+
+fn unmatched_line(row: Movement) -> Line {
+  cost: Money = if row.kind is :purchase { row.amount } else { 0 }
+  Line { unmatched: row.quantity, cost, stock_value: cost }
+}
+
+// Returns the numbers of the rows of one kind, by product, then by date, and then by number.
+fn oldest_first(rows: [Movement], kind: Kind) -> List<Size> {
+  var numbers = List<Size>()
+  for number, row in rows {
+    if row.kind == kind { numbers.push(number) }
+  }
+
+  numbers.sort_by(number => (rows[number].product, rows[number].date))
+  numbers
+}
+
+// A date has no time of day, so goods can be sold on the day that they're bought.
+fn can_supply(purchase: Movement, sale: Movement) -> Bool {
+  purchase.product == sale.product and purchase.date <= sale.date
+}
+
+// Moves as many units as it can from a purchase to a sale, along with their cost.
+fn draw(rows: [Movement], edit lines: [Line], purchase: Size, sale: Size) fails Problem {
+  units = min(lines[purchase].unmatched, lines[sale].unmatched)
+  left = lines[purchase].unmatched - units
+
+  // What's left is valued from the whole purchase each time, and the sale gets the difference. So
+  // rounding never builds up, and no cent is lost.
+  stock_value = rows[purchase].amount.mul_div(left, rows[purchase].quantity, :half_up)
+    else panic("what's left of a purchase is no more than was bought")
+  drawn = lines[purchase].stock_value - stock_value
+  cost = lines[sale].cost.checked_add(drawn) else fail :overflow(sale)
+
+  lines[purchase] = Line { ..lines[purchase], unmatched: left, stock_value }
+  lines[sale] = Line { ..lines[sale], unmatched: lines[sale].unmatched - units, cost }
+}
