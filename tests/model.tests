@@ -1,0 +1,167 @@
+// Compares the library with a slow model that follows the calendar, and moves one unit at a time.
+
+import random
+import /restate { restate }
+import /src/movements { Kind, Money, Movements }
+import /src/price_index { Series }
+
+// The model's months are 1 to 6 of 2024. A series has a level, or none, for each.
+const months = 6
+
+data Row { product: Int, month: Int, day: Int, kind: Kind, quantity: Int, cents: Int }
+data Books { rows: List<Row>, series: List<Map<Int, Int>>, closing: Int }
+
+data Figures { cost: Int = 0, margin: Int = 0, stock: Int = 0 }
+type Outcome = filled(List<Figures>) | missing_month | not_held
+
+fn start(series: Map<Int, Int>) -> Int { series.keys().min() else panic("a series has a month") }
+
+// Carries an amount forward through one series after another. Returns none if a level is missing.
+fn carried(books: Books, cents: Int, from: Int) -> Int? {
+  if from < start(books.series[0]) { return none }
+
+  var top = i128(cents), bottom = i128(1), month = from
+  for number, series in books.series {
+    next = books.series.get(number + 1).map(later => start(later)) else months + 1
+    if month >= next { continue }
+    bottom *= try series.get(month)
+    month = min(next, books.closing)
+    top *= try series.get(month)
+    if next > books.closing { break }
+  }
+
+  Int((2 * top + bottom) / (2 * bottom))
+}
+
+fn modeled(books: Books) -> Outcome {
+  if carried(books, 0, books.closing) is none { return :missing_month }
+  var restated = List<Int>()
+  for row in books.rows {
+    restated.push(carried(books, row.cents, row.month) else return :missing_month)
+  }
+
+  // The shelf has an item for each unit in stock, oldest first, which is the row that bought it.
+  var shelf = List<Int>(), figures = List.filled(books.rows.size, Figures {})
+  for at in in_calendar_order(books.rows) {
+    row = books.rows[at]
+    if row.kind is :purchase {
+      shelf.grow_by(row.quantity, at)
+      figures[at] = Figures { cost: restated[at], stock: restated[at] }
+      continue
+    }
+
+    for _ in 0..row.quantity {
+      place =
+        shelf.find_where(unit => books.rows[unit].product == row.product) else return :not_held
+      lot = shelf.remove(place)
+      bought = books.rows[lot].quantity
+      worth = (2 * restated[lot] * shelf.count(unit => unit == lot) + bought) / (2 * bought)
+      figures[at].cost += figures[lot].stock - worth
+      figures[lot].stock = worth
+    }
+
+    figures[at].margin = restated[at] - figures[at].cost
+  }
+
+  :filled(figures)
+}
+
+fn in_calendar_order(rows: [Row]) -> List<Int> {
+  var order = List<Int>()
+  for month in 1..=months {
+    for day in 1..=2 {
+      for kind in [Kind.purchase, Kind.sale] {
+        for at, row in rows {
+          if (row.month, row.day, row.kind) == (month, day, kind) { order.push(at) }
+        }
+      }
+    }
+  }
+
+  order
+}
+
+fn actual(books: Books) -> Outcome {
+  rows = books.rows
+  products = rows.map(row => row.product)
+  dates = rows.map(row => 2024_00_00 + 100 * row.month + row.day)
+  kinds = rows.map(row => row.kind)
+  quantities = rows.map(row => row.quantity)
+  amounts = rows.map(row => Money.units(row.cents))
+  movements = Movements { products, dates, kinds, quantities, amounts }
+
+  listed = books.series.map(one => one.map((month, _) => 2024_00 + month))
+  levels = books.series.map(one => one.values())
+  series = List.filled_by(listed.size, at => Series { months: listed[at], levels: levels[at] })
+
+  stale = List.filled(rows.size, Money(-77))
+  var costs = copy stale, margins = copy stale, stock = copy stale
+  restate(
+    movements,
+    series,
+    2024_00 + books.closing,
+    edit costs,
+    edit margins,
+    edit stock,
+  ) catch problem {
+    expect costs == stale and margins == stale and stock == stale
+    if problem is :missing_month(_) { return :missing_month }
+    expect problem is :not_held(row) and rows[row].kind is :sale
+    return :not_held
+  }
+
+  :filled(List.filled_by(rows.size, at => Figures {
+    cost: costs[at].units,
+    margin: margins[at].units,
+    stock: stock[at].units,
+  }))
+}
+
+// Makes up to three linked series, which run on past their links, and now and then lack a month.
+fn random_series(edit rng: random.Rng) -> List<Map<Int, Int>> {
+  var starts = List.filled_by(1 + rng.below(3), _ => 1 + rng.below(months))
+  if rng.below(20) > 0 { starts[0] = 1 }
+  starts.sort()
+
+  starts.map(first => {
+    var series = Map<Int, Int>()
+    for month in reverse first..=months {
+      if starts.has(month) or rng.below(20) > 0 { series[month] = 1 + rng.below(999) }
+    }
+
+    series
+  })
+}
+
+// There are few products and days, so that rows often tie, and purchases tend to come first.
+fn random_books(seed: Int) -> Books {
+  var rng = random.new(seed)
+  closing = 1 + rng.below(months)
+  rows = List.filled_by(rng.below(30), _ => {
+    kind: Kind = if rng.below(3) == 0 { :sale } else { :purchase }
+    days = (rng.below(2 * closing), rng.below(2 * closing))
+    day = if kind is :sale { max(days.0, days.1) } else { min(days.0, days.1) }
+    cents = rng.below(if rng.below(2) == 0 { 5 } else { 1_000_000 })
+    quantity = 1 + rng.below(7)
+    Row { product: rng.below(3) - 1, month: 1 + day / 2, day: 1 + day % 2, kind, quantity, cents }
+  })
+
+  Books { rows, series: random_series(edit rng), closing }
+}
+
+test "the library agrees with the model, in filling the columns and in refusing to" {
+  var filled = 0, missing_month = 0, not_held = 0
+  for seed in 0..3000 {
+    books = random_books(seed)
+    expected = modeled(books)
+    expect (seed, actual(books)) == (seed, expected)
+    match expected {
+      :filled(_) => filled += 1
+      :missing_month => missing_month += 1
+      :not_held => not_held += 1
+    }
+  }
+
+  // The comparison shows little unless every outcome is common.
+  expect filled > 1000 and missing_month > 200 and not_held > 200
+}
