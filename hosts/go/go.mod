@@ -1,0 +1,3 @@
+module restate
+
+go 1.21

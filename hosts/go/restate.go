@@ -1,0 +1,130 @@
+// Package restate restates purchases and sales in one month's money, to separate real margin from
+// inflation. The work is done by a Stet library, which has to be built into lib/ first.
+package restate
+
+// #cgo LDFLAGS: ${SRCDIR}/lib/librestate.a
+// #include <stdlib.h>
+// #include "lib/restate.h"
+import "C"
+
+import (
+	_ "embed"
+	"fmt"
+	"runtime"
+	"unsafe"
+)
+
+// Go's cache doesn't look at an archive in LDFLAGS. Embedding it makes Go notice each new build.
+//
+//go:embed lib/librestate.a
+var _ string
+
+// Kind says whether a movement brings goods in or takes them out.
+type Kind uint8
+
+const (
+	Purchase Kind = C.restate_Kind_purchase
+	Sale     Kind = C.restate_Kind_sale
+)
+
+// Movements are purchases and sales, with one row for each, in any order.
+type Movements struct {
+	Products   []int64 // Any number that identifies the product.
+	Dates      []int64 // YYYYMMDD.
+	Kinds      []Kind
+	Quantities []int64 // Positive, and in one unit for all of a product's rows.
+	Amounts    []int64 // Cents paid or received for the whole row, in the money of its own month.
+}
+
+// Series is a price index on one base. Only the ratios between its levels matter, so drop the
+// decimal point, keeping the same number of places throughout the series.
+type Series struct {
+	Months []int64 // YYYYMM, in any order.
+	Levels []int64 // Positive.
+}
+
+// Columns are what Restate fills, with a row for each movement, in cents of the closing month.
+type Columns struct {
+	RestatedCosts []int64 // What a purchase cost, or what the goods in a sale cost.
+	RealMargins   []int64 // What a sale brought in, less its cost. It's 0 for a purchase.
+	StockValues   []int64 // The value of what's left of a purchase. It's 0 for a sale.
+}
+
+// NewColumns returns columns for that many movements.
+func NewColumns(rows int) Columns {
+	return Columns{make([]int64, rows), make([]int64, rows), make([]int64, rows)}
+}
+
+// Restate fills out in the money of the closing month, which is YYYYMM. The series come oldest
+// first, and each one's first month has to be in the one before it too.
+//
+// If it returns an error, that's an *Error, and out is untouched. It keeps no reference to its
+// arguments. Goroutines may call it at once, and share movements and series, but not columns.
+func Restate(movements Movements, series []Series, closing int64, out Columns) error {
+	// The library would stop at an unknown kind too, but it couldn't say in which row.
+	for row, kind := range movements.Kinds {
+		if kind != Purchase && kind != Sale {
+			message := fmt.Sprintf("row %d: the kind isn't Purchase or Sale", row)
+			return &Error{Reason: BadKind, Row: row, message: message}
+		}
+	}
+
+	// The reason that a call stopped belongs to the thread, so stay on one.
+	runtime.LockOSThread()
+	defer runtime.UnlockOSThread()
+
+	// The library keeps pointers to its heap, so that has to be in C's memory.
+	heap := (*C.restate_Heap)(C.calloc(1, C.sizeof_restate_Heap))
+	if heap == nil {
+		return &Error{Reason: Stopped, message: "out of memory"}
+	}
+	defer C.free(unsafe.Pointer(heap))
+	defer C.restate_free_heap(heap)
+
+	// The columns are read in place, through structs, and cgo only allows that if they're pinned.
+	var pins runtime.Pinner
+	defer pins.Unpin()
+
+	cMovements := C.restate_Movements{
+		products:   numbers(&pins, movements.Products),
+		dates:      numbers(&pins, movements.Dates),
+		kinds:      C.restate_KindSlice{(*C.restate_Kind)(pin(&pins, movements.Kinds)), size(movements.Kinds)},
+		quantities: numbers(&pins, movements.Quantities),
+		amounts:    C.restate_Decimal2Slice(cents(&pins, movements.Amounts)),
+	}
+	cSeries := make([]C.restate_Series, len(series))
+	for i, one := range series {
+		cSeries[i] = C.restate_Series{months: numbers(&pins, one.Months), levels: numbers(&pins, one.Levels)}
+	}
+
+	var result C.restate_NothingOrProblem
+	status := C.restate_try_restate(
+		heap, &cMovements, C.restate_SeriesSlice{pin(&pins, cSeries), size(cSeries)}, C.int64_t(closing),
+		cents(&pins, out.RestatedCosts), cents(&pins, out.RealMargins), cents(&pins, out.StockValues),
+		&result)
+	if status != C.restate_RETURNED {
+		return stopped()
+	}
+	if result.kind != C.restate_NothingOrProblem_ok {
+		return refused(heap, (*C.restate_Problem)(unsafe.Pointer(&result.anon0)))
+	}
+	return nil
+}
+
+func numbers(pins *runtime.Pinner, column []int64) C.restate_IntSlice {
+	return C.restate_IntSlice{(*C.int64_t)(pin(pins, column)), size(column)}
+}
+
+func cents(pins *runtime.Pinner, column []int64) C.restate_MutableDecimal2Slice {
+	return C.restate_MutableDecimal2Slice{(*C.restate_Decimal2)(pin(pins, column)), size(column)}
+}
+
+func pin[T any](pins *runtime.Pinner, items []T) *T {
+	if len(items) == 0 {
+		return nil
+	}
+	pins.Pin(&items[0])
+	return &items[0]
+}
+
+func size[T any](items []T) C.size_t { return C.size_t(len(items)) }

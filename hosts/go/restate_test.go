@@ -1,0 +1,139 @@
+package restate
+
+import (
+	"errors"
+	"fmt"
+	"math"
+	"reflect"
+	"testing"
+)
+
+// job is the arguments of one call.
+type job struct {
+	Movements
+	series  []Series
+	closing int64
+	out     Columns
+}
+
+func (j job) run() error { return Restate(j.Movements, j.series, j.closing, j.out) }
+
+// smallJob has columns that hold an earlier run's figures. Prices double from January to March,
+// and go up by half again by May. April is missing.
+func smallJob() job {
+	return job{
+		Movements{
+			Products:   []int64{7, 7, 7},
+			Dates:      []int64{20240115, 20240301, 20240320},
+			Kinds:      []Kind{Purchase, Purchase, Sale},
+			Quantities: []int64{10, 10, 14},
+			Amounts:    []int64{1000_00, 2200_00, 2500_00},
+		},
+		[]Series{
+			{Months: []int64{202401, 202402, 202403}, Levels: []int64{400, 500, 800}},
+			{Months: []int64{202403, 202405}, Levels: []int64{100, 150}},
+		},
+		202405,
+		Columns{[]int64{1, 2, 3}, []int64{4, 5, 6}, []int64{7, 8, 9}},
+	}
+}
+
+func TestFillsColumns(t *testing.T) {
+	j := smallJob()
+	if err := j.run(); err != nil {
+		t.Fatal(err)
+	}
+	want := smallJob()
+	want.out = Columns{
+		RestatedCosts: []int64{3000_00, 3300_00, 4320_00},
+		RealMargins:   []int64{0, 0, -570_00},
+		StockValues:   []int64{0, 1980_00, 0},
+	}
+	if !reflect.DeepEqual(j, want) {
+		t.Errorf("got %v, want %v", j, want)
+	}
+}
+
+func TestNoMovements(t *testing.T) {
+	if err := Restate(Movements{}, smallJob().series, 202405, Columns{}); err != nil {
+		t.Error(err)
+	}
+}
+
+func TestRefusalsLeaveColumnsUntouched(t *testing.T) {
+	cases := []struct {
+		spoil   func(j *job)
+		want    Error
+		message string
+	}{
+		{func(j *job) { j.out.StockValues = j.out.StockValues[:2] }, Error{Reason: UnevenColumns},
+			"the movement and output columns aren't all the same length"},
+		{func(j *job) { j.closing = 20240531 }, Error{Reason: BadClosingMonth},
+			"the closing month isn't a month in the form YYYYMM"},
+		{func(j *job) { j.Dates[1] = 20240230 }, Error{Reason: BadDate, Row: 1},
+			"row 1: the date isn't a day in the form YYYYMMDD"},
+		{func(j *job) { j.Kinds[2] = 2 }, Error{Reason: BadKind, Row: 2},
+			"row 2: the kind isn't Purchase or Sale"},
+		{func(j *job) { j.Quantities[2] = -14 }, Error{Reason: BadQuantity, Row: 2},
+			"row 2: the quantity isn't positive"},
+		{func(j *job) { j.Amounts[1] = math.MinInt64 }, Error{Reason: NegativeAmount, Row: 1},
+			"row 1: the amount is negative"},
+		{func(j *job) { j.Dates[2] = 20240601 }, Error{Reason: AfterClosing, Row: 2},
+			"row 2: the date is after the closing month"},
+		{func(j *job) { j.series[1] = Series{} }, Error{Reason: BadSeries, Series: 1},
+			"series 1 needs a level for each month, and at least one month"},
+		{func(j *job) { j.series[0].Months[2] = 202413 }, Error{Reason: BadIndexMonth, Position: 2},
+			"series 0, entry 2: the month isn't in the form YYYYMM"},
+		{func(j *job) { j.series[1].Levels[0] = 0 }, Error{Reason: BadIndexLevel, Series: 1},
+			"series 1, entry 0: the level isn't positive"},
+		{func(j *job) { j.series[0].Months[1] = 202401 }, Error{Reason: ConflictingLevels, Position: 1},
+			"series 0, entry 1: the month already has another level"},
+		{func(j *job) { j.series[1].Months[0] = 202404 }, Error{Reason: NoLink, Series: 1, Month: 202404},
+			"series 1 begins in 2024-04, which the one before it lacks"},
+		{func(j *job) { j.Dates[2] = 20240401 }, Error{Reason: MissingMonth, Month: 202404},
+			"the price index has no level for 2024-04"},
+		{func(j *job) { j.series = nil }, Error{Reason: MissingMonth, Month: 202405},
+			"the price index has no level for 2024-05"},
+		{func(j *job) { j.Quantities[2] = 21 }, Error{Reason: NotHeld, Row: 2},
+			"row 2: the sale is for more than is in stock on its date"},
+		{func(j *job) { j.Amounts[1] = math.MaxInt64 }, Error{Reason: Overflow, Row: 1},
+			"row 1: a restated amount doesn't fit in 64 bits"},
+		// Each purchase fits, but the sale's cost is their sum.
+		{func(j *job) { j.Amounts[0], j.Amounts[1] = 3e18, 3e18 }, Error{Reason: Overflow, Row: 2},
+			"row 2: a restated amount doesn't fit in 64 bits"},
+	}
+	for _, c := range cases {
+		c.want.message = c.message
+		if got := refusal(t, c.spoil); *got != c.want {
+			t.Errorf("got %#v, want %#v", *got, c.want)
+		}
+	}
+}
+
+func TestOverlappingColumnsAreRefused(t *testing.T) {
+	for name, spoil := range map[string]func(j *job){
+		"one output used twice": func(j *job) { j.out.RealMargins = j.out.StockValues },
+		"an input as an output": func(j *job) { j.out.RestatedCosts = j.Amounts },
+		"a series as an output": func(j *job) { j.out.RestatedCosts = j.series[0].Levels },
+	} {
+		if got := refusal(t, spoil); got.Reason != Stopped {
+			t.Errorf("%s: got %v", name, got)
+		}
+	}
+}
+
+// refusal spoils the small job, and expects the call to fail and change nothing.
+func refusal(t *testing.T, spoil func(j *job)) *Error {
+	t.Helper()
+	j := smallJob()
+	spoil(&j)
+	before := fmt.Sprint(j)
+	var refused *Error
+	if err := j.run(); !errors.As(err, &refused) {
+		t.Fatalf("got %v for %s", err, before)
+	}
+	if after := fmt.Sprint(j); after != before {
+		t.Errorf("%v changed %s to %s", refused, before, after)
+	}
+	return refused
+}
