@@ -1,0 +1,137 @@
+package restate
+
+import (
+	"flag"
+	"math/big"
+	"math/rand"
+	"reflect"
+	"sync"
+	"testing"
+	"time"
+)
+
+var rows = flag.Int("rows", 1_000_000, "how many movements TestLargeBooks restates")
+
+const (
+	monthsPerSeries = 60
+	seriesCount     = 4
+	lastMonth       = monthsPerSeries * seriesCount
+)
+
+// month returns the nth month after January 2005.
+func month(n int) int64 { return int64((2005+n/12)*100 + n%12 + 1) }
+
+// inflation makes twenty years of series whose levels have 12 decimal places, so that a spliced
+// ratio is far beyond 128 bits. It also returns the exact growth from each month to the last, which
+// it works out by chaining monthly changes, and not by splicing.
+func inflation(rng *rand.Rand) ([]Series, map[int64]*big.Rat) {
+	series := make([]Series, seriesCount)
+	changes := make([]*big.Rat, 0, lastMonth)
+	for s := range series {
+		level := 100e12 + rng.Int63n(100e12)
+		series[s] = Series{[]int64{month(s * monthsPerSeries)}, []int64{level}}
+		for n := 1; n <= monthsPerSeries; n++ {
+			next := level + rng.Int63n(level/12) - level/100
+			changes = append(changes, big.NewRat(next, level))
+			series[s].Months = append(series[s].Months, month(s*monthsPerSeries+n))
+			series[s].Levels = append(series[s].Levels, next)
+			level = next
+		}
+	}
+
+	growth := map[int64]*big.Rat{month(lastMonth): big.NewRat(1, 1)}
+	for n := lastMonth - 1; n >= 0; n-- {
+		growth[month(n)] = new(big.Rat).Mul(changes[n], growth[month(n+1)])
+	}
+	return series, growth
+}
+
+// randomJob makes shuffled books in which no sale is for more than is held.
+func randomJob(size, products int, seed int64) (job, map[int64]*big.Rat) {
+	rng := rand.New(rand.NewSource(seed))
+	series, growth := inflation(rng)
+	column := func() []int64 { return make([]int64, size) }
+	m := Movements{column(), column(), make([]Kind, size), column(), column()}
+	held := make([]int64, products)
+	for n, row := range rng.Perm(size) {
+		day := n * (lastMonth + 1) * 28 / size
+		product := rng.Intn(products)
+		m.Products[row], m.Dates[row] = int64(product), month(day/28)*100+int64(day%28+1)
+		m.Amounts[row] = rng.Int63n(10_000_000_00)
+		if quantity := 1 + rng.Int63n(1000); quantity <= held[product] && rng.Intn(2) == 0 {
+			m.Kinds[row], m.Quantities[row] = Sale, quantity
+			held[product] -= quantity
+		} else {
+			m.Kinds[row], m.Quantities[row] = Purchase, quantity
+			held[product] += quantity
+		}
+	}
+	return job{m, series, month(lastMonth), NewColumns(size)}, growth
+}
+
+// nearestCent rounds cents times growth, with half a cent going up.
+func nearestCent(cents int64, growth *big.Rat) int64 {
+	n := new(big.Int).Mul(big.NewInt(2*cents), growth.Num())
+	n.Add(n, growth.Denom())
+	return n.Div(n, growth.Denom()).Int64() / 2
+}
+
+func TestLargeBooks(t *testing.T) {
+	for _, products := range []int{1, 50_000} {
+		j, growth := randomJob(*rows, products, 1)
+		start := time.Now()
+		if err := j.run(); err != nil {
+			t.Fatal(err)
+		}
+		t.Logf("%d rows of %d products took %v", *rows, products, time.Since(start))
+
+		unaccounted := make([]int64, products)
+		for row, product := range j.Products {
+			cost, margin, stock := j.out.RestatedCosts[row], j.out.RealMargins[row], j.out.StockValues[row]
+			restated := nearestCent(j.Amounts[row], growth[j.Dates[row]/100])
+			if cost+margin != restated {
+				t.Fatalf("row %d has cost %d and margin %d, but is worth %d", row, cost, margin, restated)
+			}
+			if j.Kinds[row] == Purchase {
+				unaccounted[product] += restated - stock
+			} else {
+				unaccounted[product] -= cost
+			}
+		}
+		for product, cents := range unaccounted {
+			if cents != 0 {
+				t.Fatalf("product %d is out by %d cents", product, cents)
+			}
+		}
+	}
+}
+
+// The goroutines share their inputs, and some of their calls are refused or stopped.
+func TestCallsAtOnce(t *testing.T) {
+	alone, _ := randomJob(2000, 20, 2)
+	if err := alone.run(); err != nil {
+		t.Fatal(err)
+	}
+
+	var group sync.WaitGroup
+	for n := 0; n < 8; n++ {
+		group.Add(1)
+		go func() {
+			defer group.Done()
+			for round := 0; round < 20; round++ {
+				good := alone
+				good.out = NewColumns(len(good.Products))
+				refused, overlapping := good, good
+				refused.closing = month(lastMonth + 1)
+				overlapping.out.RealMargins = good.out.StockValues
+				if good.run() != nil || refused.run() == nil || overlapping.run() == nil {
+					t.Error("a call ended differently among others")
+				}
+				if !reflect.DeepEqual(good.out, alone.out) {
+					t.Error("a call gave different columns among others")
+				}
+			}
+		}()
+	}
+	group.Wait()
+}
