@@ -3,7 +3,7 @@
 import ./src/calendar { Month, month_of }
 import ./src/fifo
 import ./src/movements { Money, Movement, Movements }
-import ./src/price_index { Ratio, Series }
+import ./src/price_index { Ratio, Series, has_month, is_factor, is_restated }
 import ./src/problem { Problem }
 
 // Fills three columns, with a row for each movement, in the money of the closing month:
@@ -20,6 +20,38 @@ export fn restate(
   edit real_margins: [Money],
   edit stock_values: [Money],
 ) fails Problem {
+  // **A refused call changes nothing.**
+  claim if fails {
+    restated_costs == old restated_costs
+      and real_margins == old real_margins
+      and stock_values == old stock_values
+  }
+
+  // **A missing index month is never guessed.**
+  claim if succeeds {
+    has_month(series, closing) and every date in movements.dates { has_month(series, date / 100) }
+  }
+
+  // **Right to the nearest cent.** A purchase has no margin, so this is its cost. For a sale, it's
+  // what the sale brought in.
+  claim if succeeds {
+    every row, amount in movements.amounts {
+      is_restated(
+        restated_costs[row].units + real_margins[row].units,
+        amount.units,
+        series,
+        movements.dates[row] / 100,
+        closing,
+      )
+    }
+  }
+
+  claim if succeeds {
+    every row, kind in movements.kinds {
+      if kind is :purchase { real_margins[row] == 0 } else { stock_values[row] == 0 }
+    }
+  }
+
   size = restated_costs.size
   if not movements.has_size(size) or real_margins.size != size or stock_values.size != size {
     fail :uneven_columns
@@ -30,19 +62,54 @@ export fn restate(
 
   // Nothing can fail from here on.
   for at, line in lines {
+    invariant every row in 0..at {
+      restated_costs[row] == lines[row].cost
+        and stock_values[row] == lines[row].stock_value
+        and real_margins[row]
+          == if rows[row].kind is :sale { rows[row].amount - lines[row].cost } else { 0 }
+    }
+
     restated_costs[at] = line.cost
     real_margins[at] = if rows[at].kind is :sale { rows[at].amount - line.cost } else { 0 }
     stock_values[at] = line.stock_value
   }
 }
 
+spec fn is_in_closing_money(
+  row: Movement,
+  original: Movement,
+  series: [Series],
+  closing: Month,
+) -> Bool {
+  month = original.date / 100
+  row == Movement { ..original, amount: row.amount }
+    and has_month(series, month)
+    and is_restated(row.amount.units, original.amount.units, series, month, closing)
+}
+
 // Returns the rows with their amounts restated.
 fn in_closing_money(take rows: List<Movement>, series: [Series], closing: Month) -> List<Movement>
     fails Problem {
+  claim if succeeds {
+    has_month(series, closing)
+      and result.size == (old rows).size
+      and every at, row in result { is_in_closing_money(row, (old rows)[at], series, closing) }
+  }
+
   index = price_index.splice(series)
   closing_level = index.level(closing)
   var factors = Map<Month, Ratio>()
   for at, edit row in rows {
+    invariant every month, factor in factors {
+      has_month(series, month) and is_factor(factor, series, month, closing)
+    }
+
+    invariant every done in 0..at {
+      is_in_closing_money(rows[done], (old rows)[done], series, closing)
+    }
+
+    invariant every later in at..rows.size { rows[later] == (old rows)[later] }
+
     month = month_of(row.date)
     if not factors.has(month) { factors[month] = closing_level.over(index.level(month)) }
     row.amount = factors[month].of(row.amount) else fail :overflow(at)

@@ -1,6 +1,7 @@
 // Matches each sale to the oldest purchases of its product: first in, first out.
 
 import ./movements { Kind, Money, Movement }
+import ./price_index { is_nearest }
 import ./problem { Problem }
 
 // What matching has made of one row.
@@ -13,15 +14,35 @@ pub data Line {
   stock_value: Money,
 }
 
+// Whether a line's figures fit its row. A purchase's stock is worth its share of what was paid.
+spec fn is_line_of(line: Line, row: Movement) -> Bool {
+  0 <= line.unmatched <= row.quantity and match row.kind {
+    :purchase => line.cost == row.amount
+      and 0 <= line.stock_value <= line.cost
+      and is_nearest(line.stock_value.units, row.amount.units * line.unmatched, row.quantity)
+    :sale => line.cost >= 0 and line.stock_value == 0
+  }
+}
+
+pub spec fn are_lines_of(lines: [Line], rows: [Movement]) -> Bool {
+  lines.size == rows.size and every at, row in rows { is_line_of(lines[at], row) }
+}
+
 // Returns a line for each row. The rows' amounts should all be in the same month's money.
 pub fn match_sales(rows: [Movement]) -> List<Line> fails Problem {
+  claim if succeeds { are_lines_of(result, rows) }
+
   var lines = rows.map(row => unmatched_line(row))
   purchases = oldest_first(rows, :purchase)
 
   // No purchase before this one has anything for the sales that remain.
   var next = 0
   for sale in oldest_first(rows, :sale) {
+    invariant are_lines_of(lines, rows)
+
     while lines[sale].unmatched > 0 {
+      invariant are_lines_of(lines, rows)
+
       purchase = purchases.get(next) else fail :not_held(sale)
       if rows[purchase].product < rows[sale].product or lines[purchase].unmatched == 0 {
         next += 1
@@ -43,6 +64,8 @@ fn unmatched_line(row: Movement) -> Line {
 
 // Returns the numbers of the rows of one kind, by product, then by date, and then by number.
 fn oldest_first(rows: [Movement], kind: Kind) -> List<Size> {
+  claim every number in result { number < rows.size and rows[number].kind == kind }
+
   var numbers = List<Size>()
   for number, row in rows {
     if row.kind == kind { numbers.push(number) }
@@ -59,6 +82,10 @@ fn can_supply(purchase: Movement, sale: Movement) -> Bool {
 
 // Moves as many units as it can from a purchase to a sale, along with their cost.
 fn draw(rows: [Movement], edit lines: [Line], purchase: Size, sale: Size) fails Problem {
+  proved require are_lines_of(lines, rows), purchase < rows.size, sale < rows.size
+  proved require rows[purchase].kind is :purchase, rows[sale].kind is :sale
+  claim are_lines_of(lines, rows)
+
   units = min(lines[purchase].unmatched, lines[sale].unmatched)
   left = lines[purchase].unmatched - units
 

@@ -53,6 +53,29 @@ pub spec fn level_denominator(series: [Series], month: Int) -> Int {
   newer_links(series, in_force(series, month))
 }
 
+// Money of month `from` is worth `factor_numerator / factor_denominator` times as much in month
+// `to`, which is the spliced level of `to` over that of `from`.
+spec fn factor_numerator(series: [Series], from: Int, to: Int) -> Int {
+  level_numerator(series, to) * level_denominator(series, from)
+}
+
+spec fn factor_denominator(series: [Series], from: Int, to: Int) -> Int {
+  level_denominator(series, to) * level_numerator(series, from)
+}
+
+pub spec fn is_factor(factor: Ratio, series: [Series], from: Int, to: Int) -> Bool {
+  factor.is_exactly(factor_numerator(series, from, to), factor_denominator(series, from, to))
+}
+
+// Whether `restated` is what `cents` of month `from` are worth in month `to`, to the nearest cent.
+pub spec fn is_restated(restated: Int, cents: Int, series: [Series], from: Int, to: Int) -> Bool {
+  is_nearest(
+    restated,
+    cents * factor_numerator(series, from, to),
+    factor_denominator(series, from, to),
+  )
+}
+
 // An exact, positive fraction. It has no size limit, since every link makes it longer.
 pub type Ratio { pub readonly numerator: Integer, pub readonly denominator: Integer }
   claim @numerator.value() > 0 and @denominator.value() > 0
