@@ -2,9 +2,10 @@
 
 import ./src/calendar { Month, month_of }
 import ./src/fifo
-import ./src/movements { Money, Movement, Movements }
+import ./src/movements { Kind, Money, Movement, Movements }
 import ./src/price_index { Ratio, Series, has_month, is_factor, is_restated }
 import ./src/problem { Problem }
+import ./src/sums
 
 // Fills three columns, with a row for each movement, in the money of the closing month:
 // - `restated_costs`: what a purchase cost, or what the goods in a sale cost.
@@ -20,6 +21,15 @@ export fn restate(
   edit real_margins: [Money],
   edit stock_values: [Money],
 ) fails Problem {
+  // **No cent is lost or made up.**
+  claim if succeeds {
+    every product: Int {
+      total(restated_costs, movements, product, :sale)
+          + total(stock_values, movements, product, :purchase)
+        == total(restated_costs, movements, product, :purchase)
+    }
+  }
+
   // **A refused call changes nothing.**
   claim if fails {
     restated_costs == old restated_costs
@@ -73,6 +83,32 @@ export fn restate(
     real_margins[at] = if rows[at].kind is :sale { rows[at].amount - line.cost } else { 0 }
     stock_values[at] = line.stock_value
   }
+
+  prove every product: Int {
+    total(restated_costs, movements, product, :sale)
+        + total(stock_values, movements, product, :purchase)
+      == total(restated_costs, movements, product, :purchase)
+  } by {
+    prove fifo.cents_given(rows, lines, product).sum() == 0
+    sums.sums_add_up(
+      cents_of(restated_costs, movements, product, :sale),
+      cents_of(stock_values, movements, product, :purchase),
+      fifo.cents_given(rows, lines, product),
+      cents_of(restated_costs, movements, product, :purchase),
+    )
+  }
+}
+
+// The cents in a column, over one product's purchases or over its sales.
+spec fn total(column: [Money], movements: Movements, product: Int, kind: Kind) -> Int {
+  cents_of(column, movements, product, kind).sum()
+}
+
+spec fn cents_of(column: [Money], movements: Movements, product: Int, kind: Kind) -> [Int] {
+  range_list(0, column.size).map(row => {
+    is_counted = movements.products.get(row) == product and movements.kinds.get(row) == kind
+    if is_counted { column[row].units } else { 0 }
+  })
 }
 
 spec fn is_in_closing_money(

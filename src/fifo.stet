@@ -3,6 +3,7 @@
 import ./movements { Kind, Money, Movement }
 import ./price_index { is_nearest }
 import ./problem { Problem }
+import ./sums
 
 // What matching has made of one row.
 pub data Line {
@@ -28,9 +29,27 @@ pub spec fn are_lines_of(lines: [Line], rows: [Movement]) -> Bool {
   lines.size == rows.size and every at, row in rows { is_line_of(lines[at], row) }
 }
 
+// For each row of a product, the cents that it has given to sales. A sale's are negative.
+pub spec fn cents_given(rows: [Movement], lines: [Line], product: Int) -> [Int] {
+  require lines.size == rows.size
+
+  range_list(0, rows.size).map(at => {
+    line = lines[at]
+    if rows[at].product != product { return 0 }
+    if rows[at].kind is :purchase {
+      line.cost.units - line.stock_value.units
+    } else {
+      -line.cost.units
+    }
+  })
+}
+
 // Returns a line for each row. The rows' amounts should all be in the same month's money.
 pub fn match_sales(rows: [Movement]) -> List<Line> fails Problem {
   claim if succeeds { are_lines_of(result, rows) }
+  claim if succeeds {
+    every product: Int { cents_given(rows, result, product).sum() == 0 }
+  }
 
   var lines = rows.map(row => unmatched_line(row))
   purchases = oldest_first(rows, :purchase)
@@ -39,9 +58,11 @@ pub fn match_sales(rows: [Movement]) -> List<Line> fails Problem {
   var next = 0
   for sale in oldest_first(rows, :sale) {
     invariant are_lines_of(lines, rows)
+    invariant every product: Int { cents_given(rows, lines, product).sum() == 0 }
 
     while lines[sale].unmatched > 0 {
       invariant are_lines_of(lines, rows)
+      invariant every product: Int { cents_given(rows, lines, product).sum() == 0 }
 
       purchase = purchases.get(next) else fail :not_held(sale)
       if rows[purchase].product < rows[sale].product or lines[purchase].unmatched == 0 {
@@ -84,7 +105,11 @@ fn can_supply(purchase: Movement, sale: Movement) -> Bool {
 fn draw(rows: [Movement], edit lines: [Line], purchase: Size, sale: Size) fails Problem {
   proved require are_lines_of(lines, rows), purchase < rows.size, sale < rows.size
   proved require rows[purchase].kind is :purchase, rows[sale].kind is :sale
+  proved require can_supply(rows[purchase], rows[sale])
   claim are_lines_of(lines, rows)
+  claim every product: Int {
+    cents_given(rows, lines, product).sum() == cents_given(rows, old lines, product).sum()
+  }
 
   units = min(lines[purchase].unmatched, lines[sale].unmatched)
   left = lines[purchase].unmatched - units
@@ -98,4 +123,15 @@ fn draw(rows: [Movement], edit lines: [Line], purchase: Size, sale: Size) fails 
 
   lines[purchase] = Line { ..lines[purchase], unmatched: left, stock_value }
   lines[sale] = Line { ..lines[sale], unmatched: lines[sale].unmatched - units, cost }
+
+  prove every product: Int {
+    cents_given(rows, lines, product).sum() == cents_given(rows, old lines, product).sum()
+  } by {
+    sums.two_terms_change(
+      cents_given(rows, old lines, product),
+      cents_given(rows, lines, product),
+      purchase,
+      sale,
+    )
+  }
 }

@@ -1,0 +1,18 @@
+// Lemmas about the sums of columns.
+
+pub proof fn sums_add_up(a: [Int], b: [Int], c: [Int], all: [Int]) {
+  require a.size == all.size, b.size == all.size, c.size == all.size
+  require every at in 0..all.size { a[at] + b[at] + c[at] == all[at] }
+  claim a.sum() + b.sum() + c.sum() == all.sum()
+  decreases all.size
+
+  if all.size > 0 { sums_add_up(a[1..], b[1..], c[1..], all[1..]) }
+}
+
+pub proof fn two_terms_change(before: [Int], after: [Int], a: Int, b: Int) {
+  require before.size == after.size, 0 <= a < after.size, 0 <= b < after.size, a != b
+  require every at in 0..after.size { at == a or at == b or before[at] == after[at] }
+  claim after.sum() - after[a] - after[b] == before.sum() - before[a] - before[b]
+
+  prove after == before.with_item_at(a, after[a]).with_item_at(b, after[b])
+}
