@@ -62,6 +62,22 @@ export fn restate(
     }
   }
 
+  // **Oldest first.** Nothing is taken from a purchase while an older one has any value left.
+  claim if succeeds {
+    every older in 0..stock_values.size {
+      every newer in 0..stock_values.size {
+        if movements.is_older_purchase(older, newer) {
+          stock_values[older] == 0 or stock_values[newer] == restated_costs[newer]
+        }
+      }
+    }
+  }
+
+  // No cost is negative, and no stock is worth less than nothing or more than it cost.
+  claim if succeeds {
+    every row, value in stock_values { 0 <= value <= restated_costs[row] }
+  }
+
   size = restated_costs.size
   if not movements.has_size(size) or real_margins.size != size or stock_values.size != size {
     fail :uneven_columns

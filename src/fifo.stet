@@ -44,6 +44,46 @@ pub spec fn cents_given(rows: [Movement], lines: [Line], product: Int) -> [Int] 
   })
 }
 
+// Whether row `a` is earlier than row `b`, by product, then by date, and then by number.
+pub spec fn comes_before(rows: [Movement], a: Int, b: Int) -> Bool {
+  0 <= a < rows.size
+    and 0 <= b < rows.size
+    and if rows[a].product != rows[b].product {
+      rows[a].product < rows[b].product
+    } else {
+      rows[a].date < rows[b].date or (rows[a].date == rows[b].date and a < b)
+    }
+}
+
+// Whether every purchase that's older than one which has been drawn on is used up.
+pub spec fn is_first_in_first_out(rows: [Movement], lines: [Line]) -> Bool {
+  lines.size == rows.size and every older in 0..rows.size {
+    every newer in 0..rows.size {
+      if rows[older].kind is :purchase
+          and rows[newer].kind is :purchase
+          and rows[older].product == rows[newer].product
+          and comes_before(rows, older, newer) {
+        lines[older].unmatched == 0 or lines[newer].unmatched == rows[newer].quantity
+      }
+    }
+  }
+}
+
+// Whether each purchase before `next` in the queue is used up, or is of an earlier product.
+spec fn has_passed(
+  rows: [Movement],
+  lines: [Line],
+  queue: [Size],
+  next: Int,
+  product: Int,
+) -> Bool {
+  every place, number in queue {
+    number < rows.size
+      and number < lines.size
+      and (place >= next or lines[number].unmatched == 0 or rows[number].product < product)
+  }
+}
+
 // Returns a line for each row. The rows' amounts should all be in the same month's money.
 pub fn match_sales(rows: [Movement]) -> List<Line> fails Problem {
   claim if succeeds { are_lines_of(result, rows) }
@@ -51,16 +91,24 @@ pub fn match_sales(rows: [Movement]) -> List<Line> fails Problem {
     every product: Int { cents_given(rows, result, product).sum() == 0 }
   }
 
+  claim if succeeds { is_first_in_first_out(rows, result) }
+
   var lines = rows.map(row => unmatched_line(row))
   purchases = oldest_first(rows, :purchase)
 
   // No purchase before this one has anything for the sales that remain.
   var next = 0
-  for sale in oldest_first(rows, :sale) {
+  sales = oldest_first(rows, :sale)
+  for done, sale in sales {
+    invariant is_first_in_first_out(rows, lines)
+    invariant done == sales.size
+      or has_passed(rows, lines, purchases, next, rows[sales[done]].product)
     invariant are_lines_of(lines, rows)
     invariant every product: Int { cents_given(rows, lines, product).sum() == 0 }
 
     while lines[sale].unmatched > 0 {
+      invariant is_first_in_first_out(rows, lines)
+      invariant has_passed(rows, lines, purchases, next, rows[sale].product)
       invariant are_lines_of(lines, rows)
       invariant every product: Int { cents_given(rows, lines, product).sum() == 0 }
 
@@ -86,9 +134,17 @@ fn unmatched_line(row: Movement) -> Line {
 // Returns the numbers of the rows of one kind, by product, then by date, and then by number.
 fn oldest_first(rows: [Movement], kind: Kind) -> List<Size> {
   claim every number in result { number < rows.size and rows[number].kind == kind }
+  claim every number, row in rows { row.kind != kind or result.has(number) }
+  claim every b in 0..result.size {
+    every a in 0..b { comes_before(rows, result[a], result[b]) }
+  }
 
   var numbers = List<Size>()
   for number, row in rows {
+    invariant every b, later in numbers {
+      later < number and every a in 0..b { numbers[a] < later }
+    }
+
     if row.kind == kind { numbers.push(number) }
   }
 
@@ -107,6 +163,7 @@ fn draw(rows: [Movement], edit lines: [Line], purchase: Size, sale: Size) fails 
   proved require rows[purchase].kind is :purchase, rows[sale].kind is :sale
   proved require can_supply(rows[purchase], rows[sale])
   claim are_lines_of(lines, rows)
+  claim every at, line in lines { at == purchase or at == sale or line == (old lines)[at] }
   claim every product: Int {
     cents_given(rows, lines, product).sum() == cents_given(rows, old lines, product).sum()
   }

@@ -42,6 +42,18 @@ pub spec fn Movements.has_rows(self, rows: [Movement]) -> Bool {
   }
 }
 
+// Whether both rows are purchases of one product, and `a` has the earlier date, or on the same date
+// the earlier row.
+pub spec fn Movements.is_older_purchase(self, a: Int, b: Int) -> Bool {
+  @has_size(@dates.size)
+    and 0 <= a < @dates.size
+    and 0 <= b < @dates.size
+    and @kinds[a] is :purchase
+    and @kinds[b] is :purchase
+    and @products[a] == @products[b]
+    and (@dates[a] < @dates[b] or (@dates[a] == @dates[b] and a < b))
+}
+
 // Returns the rows, or fails at the first that can't be part of the books at `closing`.
 pub fn Movements.rows(self, closing: Month) -> List<Movement> fails Problem {
   claim if succeeds { @has_rows(result) }
