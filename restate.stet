@@ -24,9 +24,9 @@ export fn restate(
   // **No cent is lost or made up.**
   claim if succeeds {
     every product: Int {
-      total(restated_costs, movements, product, :sale)
-          + total(stock_values, movements, product, :purchase)
-        == total(restated_costs, movements, product, :purchase)
+      movements.total(restated_costs, product, :sale)
+          + movements.total(stock_values, product, :purchase)
+        == movements.total(restated_costs, product, :purchase)
     }
   }
 
@@ -101,30 +101,18 @@ export fn restate(
   }
 
   prove every product: Int {
-    total(restated_costs, movements, product, :sale)
-        + total(stock_values, movements, product, :purchase)
-      == total(restated_costs, movements, product, :purchase)
+    movements.total(restated_costs, product, :sale)
+        + movements.total(stock_values, product, :purchase)
+      == movements.total(restated_costs, product, :purchase)
   } by {
     prove fifo.cents_given(rows, lines, product).sum() == 0
     sums.sums_add_up(
-      cents_of(restated_costs, movements, product, :sale),
-      cents_of(stock_values, movements, product, :purchase),
+      movements.cents_of(restated_costs, product, :sale),
+      movements.cents_of(stock_values, product, :purchase),
       fifo.cents_given(rows, lines, product),
-      cents_of(restated_costs, movements, product, :purchase),
+      movements.cents_of(restated_costs, product, :purchase),
     )
   }
-}
-
-// The cents in a column, over one product's purchases or over its sales.
-spec fn total(column: [Money], movements: Movements, product: Int, kind: Kind) -> Int {
-  cents_of(column, movements, product, kind).sum()
-}
-
-spec fn cents_of(column: [Money], movements: Movements, product: Int, kind: Kind) -> [Int] {
-  range_list(0, column.size).map(row => {
-    is_counted = movements.products.get(row) == product and movements.kinds.get(row) == kind
-    if is_counted { column[row].units } else { 0 }
-  })
 }
 
 spec fn is_in_closing_money(

@@ -1,5 +1,7 @@
 // Checks the caller's columns of purchases and sales, and turns them into rows.
 
+part movements_rules
+
 import ./calendar { Date, Month, is_date, is_month, month_of }
 import ./problem { Problem }
 
@@ -29,29 +31,6 @@ pub fn Movements.has_size(self, size: Size) -> Bool {
     and @kinds.size == size
     and @quantities.size == size
     and @amounts.size == size
-}
-
-// Whether `rows` says just what the columns do.
-pub spec fn Movements.has_rows(self, rows: [Movement]) -> Bool {
-  @has_size(@products.size) and rows.size == @products.size and every at, row in rows {
-    row.product == @products[at]
-      and row.date == @dates[at]
-      and row.kind == @kinds[at]
-      and row.quantity == @quantities[at]
-      and row.amount == @amounts[at]
-  }
-}
-
-// Whether both rows are purchases of one product, and `a` has the earlier date, or on the same date
-// the earlier row.
-pub spec fn Movements.is_older_purchase(self, a: Int, b: Int) -> Bool {
-  @has_size(@dates.size)
-    and 0 <= a < @dates.size
-    and 0 <= b < @dates.size
-    and @kinds[a] is :purchase
-    and @kinds[b] is :purchase
-    and @products[a] == @products[b]
-    and (@dates[a] < @dates[b] or (@dates[a] == @dates[b] and a < b))
 }
 
 // Returns the rows, or fails at the first that can't be part of the books at `closing`.

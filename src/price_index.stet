@@ -3,6 +3,8 @@
 // The series come oldest first. Each takes over at its own first month, its link, which the series
 // before it has to list too. The two levels for that month give the ratio between their bases.
 
+part price_index_rules
+
 import big { Integer }
 import ./calendar { Month, is_month }
 import ./movements { Amount, Money }
@@ -11,70 +13,6 @@ import ./problem { Entry, Link, Problem }
 // A price index on one base. The months may be in any order. Only the ratios between levels matter,
 // so drop the decimal point, keeping the same number of places throughout the series.
 pub data Series { months: [Month], levels: [Int] }
-
-spec fn Series.start(self) -> Int { @months.min() else 0 }
-
-// The level that the series lists for a month, or 0 if it lists none.
-spec fn Series.listed(self, month: Int) -> Int {
-  at = @months.find(month) else return 0
-  @levels.get(at) else 0
-}
-
-// The last of the series that have begun by this month, or -1 if none has.
-spec fn in_force(series: [Series], month: Int) -> Int {
-  series.find_last_where(one => one.start() <= month) else -1
-}
-
-// Whether the series that's in force in a month lists it.
-pub spec fn has_month(series: [Series], month: Int) -> Bool {
-  at = in_force(series, month)
-  at >= 0 and series[at].months.has(month)
-}
-
-// The product of the levels at each link up to series `last`, on the older side of the link.
-spec fn older_links(series: [Series], last: Int) -> Int {
-  if not 0 < last < series.size { return 1 }
-  older_links(series, last - 1) * series[last - 1].listed(series[last].start())
-}
-
-// The same, on the newer side.
-spec fn newer_links(series: [Series], last: Int) -> Int {
-  if not 0 < last < series.size { return 1 }
-  newer_links(series, last - 1) * series[last].listed(series[last].start())
-}
-
-// A month's spliced level is exactly `level_numerator / level_denominator`.
-pub spec fn level_numerator(series: [Series], month: Int) -> Int {
-  at = in_force(series, month)
-  if at < 0 { 0 } else { older_links(series, at) * series[at].listed(month) }
-}
-
-pub spec fn level_denominator(series: [Series], month: Int) -> Int {
-  newer_links(series, in_force(series, month))
-}
-
-// Money of month `from` is worth `factor_numerator / factor_denominator` times as much in month
-// `to`, which is the spliced level of `to` over that of `from`.
-spec fn factor_numerator(series: [Series], from: Int, to: Int) -> Int {
-  level_numerator(series, to) * level_denominator(series, from)
-}
-
-spec fn factor_denominator(series: [Series], from: Int, to: Int) -> Int {
-  level_denominator(series, to) * level_numerator(series, from)
-}
-
-pub spec fn is_factor(factor: Ratio, series: [Series], from: Int, to: Int) -> Bool {
-  factor.is_exactly(factor_numerator(series, from, to), factor_denominator(series, from, to))
-}
-
-// Whether `restated` is what `cents` of month `from` are worth in month `to`, to the nearest cent.
-pub spec fn is_restated(restated: Int, cents: Int, series: [Series], from: Int, to: Int) -> Bool {
-  is_nearest(
-    restated,
-    cents * factor_numerator(series, from, to),
-    factor_denominator(series, from, to),
-  )
-}
 
 // An exact, positive fraction. It has no size limit, since every link makes it longer.
 pub type Ratio { pub readonly numerator: Integer, pub readonly denominator: Integer }
@@ -88,24 +26,6 @@ type Segment { start: Month, levels: Map<Month, Level>, to_first_base: Ratio }
 pub type PriceIndex { pub readonly series: [Series], segments: List<Segment> }
   claim @segments.size == @series.size
   claim every number, segment in @segments { segment.is_from(@series, number) }
-
-pub spec fn Ratio.is_exactly(self, numerator: Int, denominator: Int) -> Bool {
-  @numerator.value() == numerator and @denominator.value() == denominator
-}
-
-spec fn has_levels_of(levels: Map<Month, Level>, series: Series) -> Bool {
-  every month: Int {
-    levels.has(month) == series.months.has(month)
-      and (levels.get(month) else 0) == series.listed(month)
-  }
-}
-
-spec fn Segment.is_from(self, series: [Series], number: Int) -> Bool {
-  0 <= number < series.size
-    and @start == series[number].start()
-    and has_levels_of(@levels, series[number])
-    and @to_first_base.is_exactly(older_links(series, number), newer_links(series, number))
-}
 
 pub fn splice(series: [Series]) -> PriceIndex fails Problem {
   claim if succeeds { identical(result.series, series) }
@@ -176,11 +96,6 @@ pub fn Ratio.over(self, other: Ratio) -> Ratio {
     numerator: @numerator.mul(other.denominator),
     denominator: @denominator.mul(other.numerator),
   }
-}
-
-// Whether `cents` is the whole number nearest to `numerator / denominator`, with halves going up.
-pub spec fn is_nearest(cents: Int, numerator: Int, denominator: Int) -> Bool {
-  -denominator < 2 * (cents * denominator - numerator) <= denominator
 }
 
 // Returns this multiple of an amount, to the nearest cent, or none if that overflows. Half a cent

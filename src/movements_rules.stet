@@ -1,0 +1,38 @@
+// The terms that claims use about the caller's columns. None of this is built.
+
+part of movements
+
+// Whether `rows` says just what the columns do.
+pub spec fn Movements.has_rows(self, rows: [Movement]) -> Bool {
+  @has_size(@products.size) and rows.size == @products.size and every at, row in rows {
+    row.product == @products[at]
+      and row.date == @dates[at]
+      and row.kind == @kinds[at]
+      and row.quantity == @quantities[at]
+      and row.amount == @amounts[at]
+  }
+}
+
+// Whether both rows are purchases of one product, and `a` has the earlier date, or on the same date
+// the earlier row.
+pub spec fn Movements.is_older_purchase(self, a: Int, b: Int) -> Bool {
+  @has_size(@dates.size)
+    and 0 <= a < @dates.size
+    and 0 <= b < @dates.size
+    and @kinds[a] is :purchase
+    and @kinds[b] is :purchase
+    and @products[a] == @products[b]
+    and (@dates[a] < @dates[b] or (@dates[a] == @dates[b] and a < b))
+}
+
+// The cents in a column, over one product's purchases or over its sales.
+pub spec fn Movements.total(self, column: [Money], product: Int, kind: Kind) -> Int {
+  @cents_of(column, product, kind).sum()
+}
+
+pub spec fn Movements.cents_of(self, column: [Money], product: Int, kind: Kind) -> [Int] {
+  range_list(0, column.size).map(row => {
+    is_counted = @products.get(row) == product and @kinds.get(row) == kind
+    if is_counted { column[row].units } else { 0 }
+  })
+}

@@ -1,0 +1,90 @@
+// What splicing and restating mean, in exact numbers, for claims to use. None of this is built.
+
+part of price_index
+
+spec fn Series.start(self) -> Int { @months.min() else 0 }
+
+// The level that the series lists for a month, or 0 if it lists none.
+spec fn Series.listed(self, month: Int) -> Int {
+  at = @months.find(month) else return 0
+  @levels.get(at) else 0
+}
+
+// The last of the series that have begun by this month, or -1 if none has.
+spec fn in_force(series: [Series], month: Int) -> Int {
+  series.find_last_where(one => one.start() <= month) else -1
+}
+
+// Whether the series that's in force in a month lists it.
+pub spec fn has_month(series: [Series], month: Int) -> Bool {
+  at = in_force(series, month)
+  at >= 0 and series[at].months.has(month)
+}
+
+// The product of the levels at each link up to series `last`, on the older side of the link.
+spec fn older_links(series: [Series], last: Int) -> Int {
+  if not 0 < last < series.size { return 1 }
+  older_links(series, last - 1) * series[last - 1].listed(series[last].start())
+}
+
+// The same, on the newer side.
+spec fn newer_links(series: [Series], last: Int) -> Int {
+  if not 0 < last < series.size { return 1 }
+  newer_links(series, last - 1) * series[last].listed(series[last].start())
+}
+
+// A month's spliced level is exactly `level_numerator / level_denominator`.
+pub spec fn level_numerator(series: [Series], month: Int) -> Int {
+  at = in_force(series, month)
+  if at < 0 { 0 } else { older_links(series, at) * series[at].listed(month) }
+}
+
+pub spec fn level_denominator(series: [Series], month: Int) -> Int {
+  newer_links(series, in_force(series, month))
+}
+
+// Money of month `from` is worth `factor_numerator / factor_denominator` times as much in month
+// `to`, which is the spliced level of `to` over that of `from`.
+spec fn factor_numerator(series: [Series], from: Int, to: Int) -> Int {
+  level_numerator(series, to) * level_denominator(series, from)
+}
+
+spec fn factor_denominator(series: [Series], from: Int, to: Int) -> Int {
+  level_denominator(series, to) * level_numerator(series, from)
+}
+
+pub spec fn is_factor(factor: Ratio, series: [Series], from: Int, to: Int) -> Bool {
+  factor.is_exactly(factor_numerator(series, from, to), factor_denominator(series, from, to))
+}
+
+// Whether `restated` is what `cents` of month `from` are worth in month `to`, to the nearest cent.
+pub spec fn is_restated(restated: Int, cents: Int, series: [Series], from: Int, to: Int) -> Bool {
+  is_nearest(
+    restated,
+    cents * factor_numerator(series, from, to),
+    factor_denominator(series, from, to),
+  )
+}
+
+// Whether `cents` is the whole number nearest to `numerator / denominator`, with halves going up.
+pub spec fn is_nearest(cents: Int, numerator: Int, denominator: Int) -> Bool {
+  -denominator < 2 * (cents * denominator - numerator) <= denominator
+}
+
+pub spec fn Ratio.is_exactly(self, numerator: Int, denominator: Int) -> Bool {
+  @numerator.value() == numerator and @denominator.value() == denominator
+}
+
+spec fn has_levels_of(levels: Map<Month, Level>, series: Series) -> Bool {
+  every month: Int {
+    levels.has(month) == series.months.has(month)
+      and (levels.get(month) else 0) == series.listed(month)
+  }
+}
+
+spec fn Segment.is_from(self, series: [Series], number: Int) -> Bool {
+  0 <= number < series.size
+    and @start == series[number].start()
+    and has_levels_of(@levels, series[number])
+    and @to_first_base.is_exactly(older_links(series, number), newer_links(series, number))
+}
