@@ -62,6 +62,16 @@ export fn restate(
     }
   }
 
+  // **Only what's held can be sold,** and a sale is only called short if it is.
+  claim if succeeds {
+    every product: Int, date: Int { movements.held(product, date) >= 0 }
+  }
+
+  claim if fails :not_held(row) {
+    movements.kinds[row] is :sale
+      and movements.held(movements.products[row], movements.dates[row]) < 0
+  }
+
   // **Oldest first.** Nothing is taken from a purchase while an older one has any value left.
   claim if succeeds {
     every older in 0..stock_values.size {
@@ -84,6 +94,10 @@ export fn restate(
   }
 
   rows = in_closing_money(movements.rows(closing), series, closing)
+  prove every product: Int, date: Int {
+    movements.changes(product, date) == fifo.changes(rows, product, date)
+  }
+
   lines = fifo.match_sales(rows)
 
   // Nothing can fail from here on.

@@ -20,6 +20,11 @@ pub data Line {
 // Returns a line for each row. The rows' amounts should all be in the same month's money.
 pub fn match_sales(rows: [Movement]) -> List<Line> fails Problem {
   claim if succeeds { is_sound(rows, result) }
+  claim if succeeds {
+    every product: Int, date: Int { changes(rows, product, date).sum() >= 0 }
+  }
+
+  claim if fails :not_held(sale) { is_short(rows, sale) }
 
   var lines = rows.map(row => unmatched_line(row))
   purchases = oldest_first(rows, :purchase)
@@ -29,13 +34,18 @@ pub fn match_sales(rows: [Movement]) -> List<Line> fails Problem {
   sales = oldest_first(rows, :sale)
   for done, sale in sales {
     invariant is_sound(rows, lines)
+    invariant units_balance(rows, lines)
+    invariant has_served(rows, lines, sales, done)
     invariant done == sales.size
       or has_passed(rows, lines, purchases, next, rows[sales[done]].product)
 
     while lines[sale].unmatched > 0 {
       invariant is_sound(rows, lines)
+      invariant units_balance(rows, lines)
+      invariant has_served(rows, lines, sales, done)
       invariant has_passed(rows, lines, purchases, next, rows[sale].product)
 
+      proof short_unless_next_has_stock(rows, lines, purchases, next, sales, done)
       purchase = purchases.get(next) else fail :not_held(sale)
       if rows[purchase].product < rows[sale].product or lines[purchase].unmatched == 0 {
         next += 1
@@ -45,6 +55,11 @@ pub fn match_sales(rows: [Movement]) -> List<Line> fails Problem {
         fail :not_held(sale)
       }
     }
+  }
+
+  prove every at, row in rows { row.kind is :purchase or lines[at].unmatched == 0 }
+  prove every product: Int, date: Int { changes(rows, product, date).sum() >= 0 } by {
+    sums.smaller_terms(matched_changes(rows, lines, product, date), changes(rows, product, date))
   }
 
   lines
@@ -57,11 +72,7 @@ fn unmatched_line(row: Movement) -> Line {
 
 // Returns the numbers of the rows of one kind, by product, then by date, and then by number.
 fn oldest_first(rows: [Movement], kind: Kind) -> List<Size> {
-  claim every number in result { number < rows.size and rows[number].kind == kind }
-  claim every number, row in rows { row.kind != kind or result.has(number) }
-  claim every b in 0..result.size {
-    every a in 0..b { comes_before(rows, result[a], result[b]) }
-  }
+  claim is_queue(rows, result, kind)
 
   var numbers = List<Size>()
   for number, row in rows {
@@ -86,7 +97,9 @@ fn draw(rows: [Movement], edit lines: [Line], purchase: Size, sale: Size) fails 
   proved require are_lines_of(lines, rows), purchase < rows.size, sale < rows.size
   proved require rows[purchase].kind is :purchase, rows[sale].kind is :sale
   proved require can_supply(rows[purchase], rows[sale])
+  claim fails :overflow(_) or succeeds
   claim are_lines_of(lines, rows)
+  claim if units_balance(rows, old lines) { units_balance(rows, lines) }
   claim every at, line in lines { at == purchase or at == sale or line == (old lines)[at] }
   claim every product: Int {
     cents_given(rows, lines, product).sum() == cents_given(rows, old lines, product).sum()
@@ -104,6 +117,20 @@ fn draw(rows: [Movement], edit lines: [Line], purchase: Size, sale: Size) fails 
 
   lines[purchase] = Line { ..lines[purchase], unmatched: left, stock_value }
   lines[sale] = Line { ..lines[sale], unmatched: lines[sale].unmatched - units, cost }
+
+  prove every product: Int, date: Int {
+    matched_changes(rows, lines, product, date).sum()
+      == matched_changes(rows, old lines, product, date).sum()
+        + signed(rows[purchase], units, product, date)
+        + signed(rows[sale], units, product, date)
+  } by {
+    sums.two_terms_change(
+      matched_changes(rows, old lines, product, date),
+      matched_changes(rows, lines, product, date),
+      purchase,
+      sale,
+    )
+  }
 
   prove every product: Int {
     cents_given(rows, lines, product).sum() == cents_given(rows, old lines, product).sum()

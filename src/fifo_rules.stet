@@ -33,6 +33,46 @@ pub spec fn cents_given(rows: [Movement], lines: [Line], product: Int) -> [Int] 
   })
 }
 
+// For each row of a product up to a date, the units that it adds to the stock.
+pub spec fn changes(rows: [Movement], product: Int, date: Int) -> [Int] {
+  range_list(0, rows.size).map(at => signed(rows[at], rows[at].quantity, product, date))
+}
+
+// The same, for only the units that have been matched.
+spec fn matched_changes(rows: [Movement], lines: [Line], product: Int, date: Int) -> [Int] {
+  require lines.size == rows.size
+
+  range_list(0, rows.size)
+    .map(at => signed(rows[at], rows[at].quantity - lines[at].unmatched, product, date))
+}
+
+spec fn signed(row: Movement, units: Int, product: Int, date: Int) -> Int {
+  if row.product != product or row.date > date {
+    0
+  } else if row.kind is :purchase {
+    units
+  } else {
+    -units
+  }
+}
+
+const last_date = Int.max_value()
+
+// Whether sales have been given just the units that purchases gave, and none before it was bought.
+spec fn units_balance(rows: [Movement], lines: [Line]) -> Bool {
+  lines.size == rows.size and every product: Int {
+    matched_changes(rows, lines, product, last_date).sum() == 0
+      and every date: Int { matched_changes(rows, lines, product, date).sum() >= 0 }
+  }
+}
+
+// Whether a row is a sale, and its product's stock ends that day below zero.
+pub spec fn is_short(rows: [Movement], at: Int) -> Bool {
+  0 <= at < rows.size
+    and rows[at].kind is :sale
+    and changes(rows, rows[at].product, rows[at].date).sum() < 0
+}
+
 // Whether row `a` is earlier than row `b`, by product, then by date, and then by number.
 pub spec fn comes_before(rows: [Movement], a: Int, b: Int) -> Bool {
   0 <= a < rows.size
@@ -41,6 +81,15 @@ pub spec fn comes_before(rows: [Movement], a: Int, b: Int) -> Bool {
       rows[a].product < rows[b].product
     } else {
       rows[a].date < rows[b].date or (rows[a].date == rows[b].date and a < b)
+    }
+}
+
+// Whether the queue has the number of each row of one kind, in order.
+spec fn is_queue(rows: [Movement], queue: [Size], kind: Kind) -> Bool {
+  (every number in queue { number < rows.size and rows[number].kind == kind })
+    and (every number, row in rows { row.kind != kind or queue.has(number) })
+    and every b in 0..queue.size {
+      every a in 0..b { comes_before(rows, queue[a], queue[b]) }
     }
 }
 
@@ -73,9 +122,62 @@ spec fn has_passed(
   }
 }
 
+// Whether the sales after the one at `current` in the queue are untouched, and those before it
+// done.
+spec fn has_served(rows: [Movement], lines: [Line], queue: [Size], current: Int) -> Bool {
+  every place, number in queue {
+    number < rows.size
+      and number < lines.size
+      and (place >= current or lines[number].unmatched == 0)
+      and (place <= current or lines[number].unmatched == rows[number].quantity)
+  }
+}
+
 // What stays true of the lines, however far matching has got.
 spec fn is_sound(rows: [Movement], lines: [Line]) -> Bool {
   are_lines_of(lines, rows)
     and is_first_in_first_out(rows, lines)
     and every product: Int { cents_given(rows, lines, product).sum() == 0 }
+}
+
+// A sale that's still waiting is short, if all that was bought by its date has gone.
+proof fn short_unless_next_has_stock(
+  rows: [Movement],
+  lines: [Line],
+  purchases: [Size],
+  next: Int,
+  sales: [Size],
+  current: Int,
+) {
+  require are_lines_of(lines, rows), units_balance(rows, lines)
+  require is_queue(rows, purchases, :purchase), is_queue(rows, sales, :sale)
+  require 0 <= next, 0 <= current < sales.size, lines[sales[current]].unmatched > 0
+  require has_passed(rows, lines, purchases, next, rows[sales[current]].product)
+  require has_served(rows, lines, sales, current)
+  claim is_short(rows, sales[current])
+    or (next < purchases.size and is_due(rows[purchases[next]], rows[sales[current]]))
+
+  sale = rows[sales[current]]
+  if next < purchases.size and is_due(rows[purchases[next]], sale) { return }
+
+  prove every at in purchases {
+    rows[at].product != sale.product or rows[at].date > sale.date or lines[at].unmatched == 0
+  }
+
+  prove every at in sales {
+    rows[at].product != sale.product
+      or rows[at].date <= sale.date
+      or lines[at].unmatched == rows[at].quantity
+  }
+
+  all = changes(rows, sale.product, sale.date)
+  matched = matched_changes(rows, lines, sale.product, last_date)
+  sums.smaller_terms(all, matched)
+  prove all[sales[current]] < matched[sales[current]]
+}
+
+// Whether a purchase is no later than a sale, by product and then by date.
+spec fn is_due(purchase: Movement, sale: Movement) -> Bool {
+  purchase.product < sale.product
+    or (purchase.product == sale.product and purchase.date <= sale.date)
 }

@@ -36,3 +36,15 @@ pub spec fn Movements.cents_of(self, column: [Money], product: Int, kind: Kind) 
     if is_counted { column[row].units } else { 0 }
   })
 }
+
+// The units of a product that were bought up to the end of a day, less those that were sold.
+pub spec fn Movements.held(self, product: Int, date: Date) -> Int { @changes(product, date).sum() }
+
+pub spec fn Movements.changes(self, product: Int, date: Date) -> [Int] {
+  if not @has_size(@dates.size) { return [] }
+
+  range_list(0, @dates.size).map(row => {
+    if @products[row] != product or @dates[row] > date { return 0 }
+    if @kinds[row] is :purchase { @quantities[row] } else { -@quantities[row] }
+  })
+}

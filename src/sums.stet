@@ -16,3 +16,14 @@ pub proof fn two_terms_change(before: [Int], after: [Int], a: Int, b: Int) {
 
   prove after == before.with_item_at(a, after[a]).with_item_at(b, after[b])
 }
+
+pub proof fn smaller_terms(small: [Int], large: [Int]) {
+  require small.size == large.size, every at in 0..small.size { small[at] <= large[at] }
+  claim small.sum() <= large.sum()
+  claim every at in 0..small.size { large[at] - small[at] <= large.sum() - small.sum() }
+  decreases small.size
+
+  if small.size > 0 {
+    smaller_terms(small[..small.size - 1], large[..large.size - 1])
+  }
+}
