@@ -1,5 +1,8 @@
 // Restates purchases and sales in one month's money, to separate real margin from inflation.
 
+// A panic could stop a call between one column and the next.
+must not panic
+
 import ./src/calendar { Month, month_of }
 import ./src/fifo
 import ./src/movements { Kind, Money, Movement, Movements }
@@ -41,6 +44,8 @@ export fn restate(
   claim if succeeds {
     has_month(series, closing) and every date in movements.dates { has_month(series, date / 100) }
   }
+
+  claim if fails :missing_month(month) { not has_month(series, month) }
 
   // **Right to the nearest cent.** A purchase has no margin, so this is its cost. For a sale, it's
   // what the sale brought in.
@@ -149,6 +154,8 @@ fn in_closing_money(take rows: List<Movement>, series: [Series], closing: Month)
       and result.size == (old rows).size
       and every at, row in result { is_in_closing_money(row, (old rows)[at], series, closing) }
   }
+
+  claim if fails :missing_month(month) { not has_month(series, month) }
 
   index = price_index.splice(series)
   closing_level = index.level(closing)

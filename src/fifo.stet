@@ -24,6 +24,7 @@ pub fn match_sales(rows: [Movement]) -> List<Line> fails Problem {
     every product: Int, date: Int { changes(rows, product, date).sum() >= 0 }
   }
 
+  claim succeeds or fails :not_held(_) | :overflow(_)
   claim if fails :not_held(sale) { is_short(rows, sale) }
 
   var lines = rows.map(row => unmatched_line(row))

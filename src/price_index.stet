@@ -29,6 +29,7 @@ pub type PriceIndex { pub readonly series: [Series], segments: List<Segment> }
 
 pub fn splice(series: [Series]) -> PriceIndex fails Problem {
   claim if succeeds { identical(result.series, series) }
+  claim never fails :missing_month(_)
 
   var segments = List<Segment>()
   for number, one in series {
@@ -101,6 +102,8 @@ pub fn Ratio.over(self, other: Ratio) -> Ratio {
 // Returns this multiple of an amount, to the nearest cent, or none if that overflows. Half a cent
 // is rounded up.
 pub fn Ratio.of(self, amount: Amount) -> Amount? {
+  claim (result is none)
+    == (2 * amount.units * @numerator.value() >= (2 * Int.max_value() + 1) * @denominator.value())
   claim if result is some(restated) {
     is_nearest(restated.units, amount.units * @numerator.value(), @denominator.value())
   }
