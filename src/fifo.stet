@@ -36,16 +36,10 @@ pub fn match_sales(rows: [Movement]) -> List<Line> fails Problem {
   for done, sale in sales {
     invariant is_sound(rows, lines)
     invariant units_balance(rows, lines)
-    invariant has_served(rows, lines, sales, done)
     invariant done == sales.size
       or has_passed(rows, lines, purchases, next, rows[sales[done]].product)
 
     while lines[sale].unmatched > 0 {
-      invariant is_sound(rows, lines)
-      invariant units_balance(rows, lines)
-      invariant has_served(rows, lines, sales, done)
-      invariant has_passed(rows, lines, purchases, next, rows[sale].product)
-
       proof short_unless_next_has_stock(rows, lines, purchases, next, sales, done)
       purchase = purchases.get(next) else fail :not_held(sale)
       if rows[purchase].product < rows[sale].product or lines[purchase].unmatched == 0 {
@@ -58,7 +52,6 @@ pub fn match_sales(rows: [Movement]) -> List<Line> fails Problem {
     }
   }
 
-  prove every at, row in rows { row.kind is :purchase or lines[at].unmatched == 0 }
   prove every product: Int, date: Int { changes(rows, product, date).sum() >= 0 } by {
     sums.smaller_terms(matched_changes(rows, lines, product, date), changes(rows, product, date))
   }

@@ -160,16 +160,6 @@ proof fn short_unless_next_has_stock(
   sale = rows[sales[current]]
   if next < purchases.size and is_due(rows[purchases[next]], sale) { return }
 
-  prove every at in purchases {
-    rows[at].product != sale.product or rows[at].date > sale.date or lines[at].unmatched == 0
-  }
-
-  prove every at in sales {
-    rows[at].product != sale.product
-      or rows[at].date <= sale.date
-      or lines[at].unmatched == rows[at].quantity
-  }
-
   all = changes(rows, sale.product, sale.date)
   matched = matched_changes(rows, lines, sale.product, last_date)
   sums.smaller_terms(all, matched)

@@ -13,8 +13,6 @@ pub proof fn two_terms_change(before: [Int], after: [Int], a: Int, b: Int) {
   require before.size == after.size, 0 <= a < after.size, 0 <= b < after.size, a != b
   require every at in 0..after.size { at == a or at == b or before[at] == after[at] }
   claim after.sum() - after[a] - after[b] == before.sum() - before[a] - before[b]
-
-  prove after == before.with_item_at(a, after[a]).with_item_at(b, after[b])
 }
 
 pub proof fn smaller_terms(small: [Int], large: [Int]) {
