@@ -2,9 +2,11 @@ package restate
 
 import (
 	"flag"
+	"math"
 	"math/big"
 	"math/rand"
 	"reflect"
+	"slices"
 	"sync"
 	"testing"
 	"time"
@@ -134,4 +136,36 @@ func TestCallsAtOnce(t *testing.T) {
 		}()
 	}
 	group.Wait()
+}
+
+// A century with a new base every month, in which prices go up and then come back down.
+func TestLongChainOfSeries(t *testing.T) {
+	const count = 1200
+	series := make([]Series, count)
+	m := Movements{}
+	for n := range series {
+		levels := []int64{math.MaxInt64 - 1e16 - int64(min(n, count-1-n)), math.MaxInt64}
+		if n >= count/2 {
+			slices.Reverse(levels)
+		}
+		series[n] = Series{[]int64{month(n), month(n + 1)}, levels}
+		m.Products = append(m.Products, 1)
+		m.Dates = append(m.Dates, month(n)*100+1)
+		m.Kinds = append(m.Kinds, Purchase)
+		m.Quantities = append(m.Quantities, 1)
+		m.Amounts = append(m.Amounts, math.MaxInt64)
+	}
+
+	out := NewColumns(count)
+	if err := Restate(m, series, month(count), out); err != nil {
+		t.Fatal(err)
+	}
+	if out.RestatedCosts[0] != math.MaxInt64 {
+		t.Errorf("the first month's money changed its value, to %d", out.RestatedCosts[0])
+	}
+	for n := 1; n < count; n++ {
+		if cost := out.RestatedCosts[n]; cost == math.MaxInt64 || cost != out.RestatedCosts[count-n] {
+			t.Fatalf("month %d has cost %d, and its mirror image %d", n, cost, out.RestatedCosts[count-n])
+		}
+	}
 }
