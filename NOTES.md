@@ -16,3 +16,15 @@ SPEC.md is silent on these. Each says what the library does until the owner deci
 4. **I can't sell what I don't hold** on the day of the sale.
 5. **A sale uses up my oldest purchases first.**
 6. **A restated amount is right to the nearest cent,** however many series are spliced, since nothing is rounded along the way.
+
+## Other rules
+- Half a cent is rounded up.
+- What's left of a purchase is its share by units of the restated cost, to the nearest cent, and a sale is charged the fall in that value. So equal sales from one purchase may differ by a cent.
+- On one date, a product's purchases keep the order of their rows, and so do its sales.
+- What a sale brought in is restated from the sale's own month, so margins from different months can be added.
+- An amount may be 0, as for a free sample. A quantity may not.
+- A year has four digits, so that a month or a short date isn't taken for a full date.
+- An overflow is a restated amount, or one sale's cost, of more than 2^63 - 1 cents. Totals across rows aren't limited.
+- A gap in a series only matters if the closing month, a movement or a link falls in it. But every series has to be well formed and linked, and the closing month has to be listed, even if no movement needs them.
+- A series may list its months in any order, and may repeat a month only with the same level.
+- A call reports one problem. If several products are short, it names the earliest short sale of the one with the lowest number.
