@@ -2,7 +2,7 @@
 When prices rise fast, the books can show a profit on goods that were sold at a real loss. This library takes columns of dated purchases and sales, splices your price index series, matches each sale to the oldest purchases, and restates everything in one closing month's money. It's written in Stet, for an accounting job in Go.
 
 ## Try it
-You need Stet, Go 1.21 or later, and a C compiler.
+You need Stet, Go 1.22 or later, and a C compiler.
 
 ```sh
 stet release restate.stet --lib c -o hosts/go/lib
