@@ -93,6 +93,9 @@ export fn restate(
     every row, value in stock_values { 0 <= value <= restated_costs[row] }
   }
 
+  // Every call ends.
+  claim terminates
+
   size = restated_costs.size
   if not movements.has_size(size) or real_margins.size != size or stock_values.size != size {
     fail :uneven_columns

@@ -26,6 +26,7 @@ pub fn match_sales(rows: [Movement]) -> List<Line> fails Problem {
 
   claim succeeds or fails :not_held(_) | :overflow(_)
   claim if fails :not_held(sale) { is_short(rows, sale) }
+  claim terminates
 
   var lines = rows.map(row => unmatched_line(row))
   purchases = oldest_first(rows, :purchase)
@@ -40,6 +41,8 @@ pub fn match_sales(rows: [Movement]) -> List<Line> fails Problem {
       or has_passed(rows, lines, purchases, next, rows[sales[done]].product)
 
     while lines[sale].unmatched > 0 {
+      decreases (purchases.size - next, lines[sale].unmatched)
+
       proof short_unless_next_has_stock(rows, lines, purchases, next, sales, done)
       purchase = purchases.get(next) else fail :not_held(sale)
       if rows[purchase].product < rows[sale].product or lines[purchase].unmatched == 0 {
@@ -93,6 +96,12 @@ fn draw(rows: [Movement], edit lines: [Line], purchase: Size, sale: Size) fails 
   proved require can_supply(rows[purchase], rows[sale])
   claim fails :overflow(_) or succeeds
   claim are_lines_of(lines, rows)
+  claim if succeeds {
+    moved = min((old lines)[purchase].unmatched, (old lines)[sale].unmatched)
+    lines[purchase].unmatched == (old lines)[purchase].unmatched - moved
+      and lines[sale].unmatched == (old lines)[sale].unmatched - moved
+  }
+
   claim if units_balance(rows, old lines) { units_balance(rows, lines) }
   claim every at, line in lines { at == purchase or at == sale or line == (old lines)[at] }
   claim every product: Int {
