@@ -47,6 +47,21 @@ test "stock that isn't held can't be sold" {
   expect match_sales([buy(1, 5, 0), sell(2, 6)]) fails :not_held(1)
 }
 
+test "of several short sales, the lowest product's earliest is named" {
+  expect match_sales([sell(1, 1, product: 2), sell(9, 1, product: -3), sell(5, 1)]) fails :not_held(
+    1
+  )
+  expect match_sales([sell(9, 1), sell(3, 2), sell(2, 1), buy(1, 2, 0)]) fails :not_held(1)
+
+  // A later purchase makes up the shortfall, but too late.
+  expect match_sales([sell(9, 9), buy(3, 5, 0), sell(2, 1)]) fails :not_held(2)
+}
+
+test "on a day that ends short, the first sale that can't be filled is named" {
+  rows = [sell(1, 2), sell(1, 2), sell(1, 1), sell(1, 9), buy(1, 3, 0)]
+  expect match_sales(rows) fails :not_held(1)
+}
+
 test "the largest quantities and amounts work, until one sale's cost overflows" {
   most = Amount(Money.units(Int.max_value()))
   units = Quantity(Int.max_value())

@@ -12,7 +12,7 @@ data Row { product: Int, month: Int, day: Int, kind: Kind, quantity: Int, cents:
 data Books { rows: List<Row>, series: List<Map<Int, Int>>, closing: Int }
 
 data Figures { cost: Int = 0, margin: Int = 0, stock: Int = 0 }
-type Outcome = filled(List<Figures>) | missing_month | not_held
+type Outcome = filled(List<Figures>) | missing_month | not_held(Int)
 
 fn start(series: Map<Int, Int>) -> Int { series.keys().min() else panic("a series has a month") }
 
@@ -41,8 +41,9 @@ fn modeled(books: Books) -> Outcome {
   }
 
   // The shelf has an item for each unit in stock, oldest first, which is the row that bought it.
+  // Products are taken one at a time, since that decides which short sale is named.
   var shelf = List<Int>(), figures = List.filled(books.rows.size, Figures {})
-  for at in in_calendar_order(books.rows) {
+  for at in in_calendar_order(books.rows).sorted_by(at => books.rows[at].product) {
     row = books.rows[at]
     if row.kind is :purchase {
       shelf.grow_by(row.quantity, at)
@@ -52,7 +53,7 @@ fn modeled(books: Books) -> Outcome {
 
     for _ in 0..row.quantity {
       place =
-        shelf.find_where(unit => books.rows[unit].product == row.product) else return :not_held
+        shelf.find_where(unit => books.rows[unit].product == row.product) else return :not_held(at)
       lot = shelf.remove(place)
       bought = books.rows[lot].quantity
       worth = (2 * restated[lot] * shelf.count(unit => unit == lot) + bought) / (2 * bought)
@@ -106,8 +107,9 @@ fn actual(books: Books) -> Outcome {
   ) catch problem {
     expect costs == stale and margins == stale and stock == stale
     if problem is :missing_month(_) { return :missing_month }
-    expect problem is :not_held(row) and rows[row].kind is :sale
-    return :not_held
+    :not_held(row) = problem else panic("refused because {problem}")
+    expect rows[row].kind is :sale
+    return :not_held(row)
   }
 
   :filled(List.filled_by(rows.size, at => Figures {
@@ -158,7 +160,7 @@ test "the library agrees with the model, in filling the columns and in refusing 
     match expected {
       :filled(_) => filled += 1
       :missing_month => missing_month += 1
-      :not_held => not_held += 1
+      :not_held(_) => not_held += 1
     }
   }
 
