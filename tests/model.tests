@@ -5,19 +5,28 @@ import /restate { restate }
 import /src/movements { Kind, Money, Movements }
 import /src/price_index { Series }
 
-// The model's months are 1 to 6 of 2024. A series has a level, or none, for each.
+// The model's months are numbered from 1 to 6. A series has a level, or none, for each.
 const months = 6
 
 data Row { product: Int, month: Int, day: Int, kind: Kind, quantity: Int, cents: Int }
-data Books { rows: List<Row>, series: List<Map<Int, Int>>, closing: Int }
+
+data Books {
+  rows: List<Row>,
+  series: List<Map<Int, Int>>,
+  closing: Int,
+  // The library is given these for the model's months, and this many units for each of the model's.
+  // Neither should change a figure.
+  calendar: List<Int> = [2024_01, 2024_02, 2024_03, 2024_04, 2024_05, 2024_06],
+  pack_size: Int = 1,
+}
 
 data Figures { cost: Int = 0, margin: Int = 0, stock: Int = 0 }
-type Outcome = filled(List<Figures>) | missing_month | not_held(Int)
+type Outcome = filled(List<Figures>) | missing_month | not_held(Int) | overflow(Int)
 
 fn start(series: Map<Int, Int>) -> Int { series.keys().min() else panic("a series has a month") }
 
 // Carries an amount forward through one series after another. Returns none if a level is missing.
-fn carried(books: Books, cents: Int, from: Int) -> Int? {
+fn carried(books: Books, cents: Int, from: Int) -> i128? {
   if from < start(books.series[0]) { return none }
 
   var top = i128(cents), bottom = i128(1), month = from
@@ -30,14 +39,15 @@ fn carried(books: Books, cents: Int, from: Int) -> Int? {
     if next > books.closing { break }
   }
 
-  Int((2 * top + bottom) / (2 * bottom))
+  (2 * top + bottom) / (2 * bottom)
 }
 
 fn modeled(books: Books) -> Outcome {
   if carried(books, 0, books.closing) is none { return :missing_month }
   var restated = List<Int>()
-  for row in books.rows {
-    restated.push(carried(books, row.cents, row.month) else return :missing_month)
+  for at, row in books.rows {
+    cents = carried(books, row.cents, row.month) else return :missing_month
+    restated.push(Int.of(cents) else return :overflow(at))
   }
 
   // The shelf has an item for each unit in stock, oldest first, which is the row that bought it.
@@ -56,8 +66,10 @@ fn modeled(books: Books) -> Outcome {
         shelf.find_where(unit => books.rows[unit].product == row.product) else return :not_held(at)
       lot = shelf.remove(place)
       bought = books.rows[lot].quantity
-      worth = (2 * restated[lot] * shelf.count(unit => unit == lot) + bought) / (2 * bought)
-      figures[at].cost += figures[lot].stock - worth
+      left = shelf.count(unit => unit == lot)
+      worth = Int((2 * i128(restated[lot]) * left + bought) / (2 * bought))
+      figures[at].cost =
+        figures[at].cost.checked_add(figures[lot].stock - worth) else return :overflow(at)
       figures[lot].stock = worth
     }
 
@@ -85,13 +97,13 @@ fn in_calendar_order(rows: [Row]) -> List<Int> {
 fn actual(books: Books) -> Outcome {
   rows = books.rows
   products = rows.map(row => row.product)
-  dates = rows.map(row => 2024_00_00 + 100 * row.month + row.day)
+  dates = rows.map(row => 100 * books.calendar[row.month - 1] + row.day)
   kinds = rows.map(row => row.kind)
-  quantities = rows.map(row => row.quantity)
+  quantities = rows.map(row => row.quantity * books.pack_size)
   amounts = rows.map(row => Money.units(row.cents))
   movements = Movements { products, dates, kinds, quantities, amounts }
 
-  listed = books.series.map(one => one.map((month, _) => 2024_00 + month))
+  listed = books.series.map(one => one.map((month, _) => books.calendar[month - 1]))
   levels = books.series.map(one => one.values())
   series = List.filled_by(listed.size, at => Series { months: listed[at], levels: levels[at] })
 
@@ -100,13 +112,14 @@ fn actual(books: Books) -> Outcome {
   restate(
     movements,
     series,
-    2024_00 + books.closing,
+    books.calendar[books.closing - 1],
     edit costs,
     edit margins,
     edit stock,
   ) catch problem {
     expect costs == stale and margins == stale and stock == stale
     if problem is :missing_month(_) { return :missing_month }
+    if problem is :overflow(at) { return :overflow(at) }
     :not_held(row) = problem else panic("refused because {problem}")
     expect rows[row].kind is :sale
     return :not_held(row)
@@ -161,9 +174,59 @@ test "the library agrees with the model, in filling the columns and in refusing 
       :filled(_) => filled += 1
       :missing_month => missing_month += 1
       :not_held(_) => not_held += 1
+      :overflow(_) => panic("these amounts are small")
     }
   }
 
   // The comparison shows little unless every outcome is common.
   expect filled > 1000 and missing_month > 200 and not_held > 200
+}
+
+// Spreads the books over as many as 9,000 years, with quantities and amounts up to the limit.
+fn extreme_books(seed: Int) -> Books {
+  var rng = random.new(-1 - seed), books = random_books(seed)
+  stride = 1 + rng.below(if rng.below(2) == 0 { 12 } else { 21_000 })
+  first = 1000 * 12 + rng.below(9000 * 12 - (months - 1) * stride)
+  books.calendar = List.filled_by(months, n => {
+    month = first + n * stride
+    month / 12 * 100 + month % 12 + 1
+  })
+
+  books.pack_size = 1 + rng.below(Int.max_value() / 7)
+
+  // If prices barely move, an amount that's near the limit may end up on either side of it.
+  spread = 1 + rng.below(3)
+  for edit series in books.series {
+    for _, edit level in series { level = 999 - level % spread }
+  }
+
+  for edit row in books.rows {
+    row.cents = match rng.below(8) {
+      0 => Int.max_value() - rng.below(3)
+      1 | 2 | 3 => rng.below(Int.max_value())
+      else => row.cents
+    }
+  }
+
+  books
+}
+
+test "the library agrees with the model at the limits of dates, quantities and amounts" {
+  var filled_to_limit = 0, amount_overflows = 0, cost_overflows = 0
+  for seed in 0..3000 {
+    books = extreme_books(seed)
+    expected = modeled(books)
+    expect (seed, actual(books)) == (seed, expected)
+    if expected is :filled(figures) and figures.any(row => row.cost == Int.max_value()) {
+      filled_to_limit += 1
+    }
+
+    if expected is :overflow(at) {
+      fits = carried(books, books.rows[at].cents, books.rows[at].month) is some(cents)
+        and cents <= Int.max_value()
+      if fits { cost_overflows += 1 } else { amount_overflows += 1 }
+    }
+  }
+
+  expect filled_to_limit > 100 and amount_overflows > 100 and cost_overflows > 100
 }
