@@ -105,6 +105,10 @@ func TestLargeBooks(t *testing.T) {
 				t.Fatalf("product %d is out by %d cents", product, cents)
 			}
 		}
+
+		if want, refusal := modeled(j, growth); refusal != nil || !reflect.DeepEqual(j.out, want) {
+			t.Fatalf("with %d products, the columns aren't the model's", products)
+		}
 	}
 }
 
