@@ -122,6 +122,25 @@ func TestOverlappingColumnsAreRefused(t *testing.T) {
 	}
 }
 
+// A job may cut its columns from one array. They can touch, but can't share even one row.
+func TestColumnsFromOneArray(t *testing.T) {
+	cut := func(j *job, margins, stock int) {
+		all := append(make([]int64, 9), j.Amounts...)
+		j.out, j.Amounts = Columns{all[:3], all[margins:][:3], all[stock:][:3]}, all[9:]
+	}
+	for _, starts := range [][2]int{{2, 6}, {3, 5}, {6, 2}, {3, 7}} {
+		if got := refusal(t, func(j *job) { cut(j, starts[0], starts[1]) }); got.Reason != Stopped {
+			t.Errorf("%v: got %v", starts, got)
+		}
+	}
+
+	apart, touching := smallJob(), smallJob()
+	cut(&touching, 3, 6)
+	if err := errors.Join(apart.run(), touching.run()); err != nil || !reflect.DeepEqual(touching, apart) {
+		t.Errorf("got %v and %v, want %v", touching, err, apart)
+	}
+}
+
 // refusal spoils the small job, and expects the call to fail and change nothing.
 func refusal(t *testing.T, spoil func(j *job)) *Error {
 	t.Helper()
