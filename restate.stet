@@ -3,10 +3,12 @@
 // A panic could stop a call between one column and the next.
 must not panic
 
+import ./src/books
 import ./src/calendar { Month, month_of }
+import ./src/costing
 import ./src/fifo
 import ./src/movements { Kind, Money, Movement, Movements }
-import ./src/price_index { Ratio, Series, has_month, is_factor, is_restated }
+import ./src/price_index { Ratio, Series, has_month, is_factor, is_restated, restated_cents }
 import ./src/problem { Problem }
 import ./src/sums
 
@@ -24,6 +26,8 @@ export fn restate(
   edit real_margins: [Money],
   edit stock_values: [Money],
 ) fails Problem {
+  spec exact = books.restated(movements, series, closing)
+
   // **No cent is lost or made up.**
   claim if succeeds {
     every product: Int {
@@ -88,6 +92,16 @@ export fn restate(
     }
   }
 
+  // **A sale costs what its own units did,** and a purchase keeps the value of its unsold ones.
+  claim if succeeds {
+    every at, row in exact {
+      match row.kind {
+        :purchase => stock_values[at].units == costing.stock_value(exact, at)
+        :sale => restated_costs[at].units == costing.cost(exact, at, row.quantity)
+      }
+    }
+  }
+
   // No cost is negative, and no stock is worth less than nothing or more than it cost.
   claim if succeeds {
     every row, value in stock_values { 0 <= value <= restated_costs[row] }
@@ -106,6 +120,7 @@ export fn restate(
     movements.changes(product, date) == fifo.changes(rows, product, date)
   }
 
+  prove exact == fifo.exact(rows)
   lines = fifo.match_sales(rows)
 
   // Nothing can fail from here on.
@@ -147,6 +162,7 @@ spec fn is_in_closing_money(
   row == Movement { ..original, amount: row.amount }
     and has_month(series, month)
     and is_restated(row.amount.units, original.amount.units, series, month, closing)
+    and row.amount.units == restated_cents(original.amount.units, series, month, closing)
 }
 
 // Returns the rows with their amounts restated.

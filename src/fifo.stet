@@ -1,7 +1,8 @@
 // Matches each sale to the oldest purchases of its product: first in, first out.
 
-part fifo_rules
+part fifo_rules, fifo_proofs
 
+import ./costing { Row }
 import ./movements { Kind, Money, Movement }
 import ./price_index { is_nearest }
 import ./problem { Problem }
@@ -19,7 +20,7 @@ pub data Line {
 
 // Returns a line for each row. The rows' amounts should all be in the same month's money.
 pub fn match_sales(rows: [Movement]) -> List<Line> fails Problem {
-  claim if succeeds { is_sound(rows, result) }
+  claim if succeeds { is_sound(rows, result) and are_final(rows, result) }
   claim if succeeds {
     every product: Int, date: Int { changes(rows, product, date).sum() >= 0 }
   }
@@ -37,6 +38,9 @@ pub fn match_sales(rows: [Movement]) -> List<Line> fails Problem {
   for done, sale in sales {
     invariant is_sound(rows, lines)
     invariant units_balance(rows, lines)
+    invariant are_costed(rows, lines)
+    invariant has_served(rows, lines, sales, done)
+    invariant done == sales.size or lines[sales[done]].unmatched == rows[sales[done]].quantity
     invariant done == sales.size
       or has_passed(rows, lines, purchases, next, rows[sales[done]].product)
 
@@ -48,6 +52,7 @@ pub fn match_sales(rows: [Movement]) -> List<Line> fails Problem {
       if rows[purchase].product < rows[sale].product or lines[purchase].unmatched == 0 {
         next += 1
       } else if can_supply(rows[purchase], rows[sale]) {
+        proof next_units_are_level(rows, lines, purchases, next, sales, done)
         draw(rows, edit lines, purchase, sale)
       } else {
         fail :not_held(sale)
@@ -57,6 +62,15 @@ pub fn match_sales(rows: [Movement]) -> List<Line> fails Problem {
 
   prove every product: Int, date: Int { changes(rows, product, date).sum() >= 0 } by {
     sums.smaller_terms(matched_changes(rows, lines, product, date), changes(rows, product, date))
+  }
+
+  prove every at, row in rows { row.kind is :purchase or lines[at].unmatched == 0 }
+  prove every at, row in rows {
+    if row.kind is :purchase {
+      lines[at].stock_value.units == costing.stock_value(exact(rows), at)
+    }
+  } by {
+    stock_is_final(rows, lines, at)
   }
 
   lines
@@ -94,7 +108,9 @@ fn draw(rows: [Movement], edit lines: [Line], purchase: Size, sale: Size) fails 
   proved require are_lines_of(lines, rows), purchase < rows.size, sale < rows.size
   proved require rows[purchase].kind is :purchase, rows[sale].kind is :sale
   proved require can_supply(rows[purchase], rows[sale])
+  proved require are_level(rows, lines, purchase, sale), are_costed(rows, lines)
   claim fails :overflow(_) or succeeds
+  claim are_costed(rows, lines)
   claim are_lines_of(lines, rows)
   claim if succeeds {
     moved = min((old lines)[purchase].unmatched, (old lines)[sale].unmatched)
@@ -116,6 +132,13 @@ fn draw(rows: [Movement], edit lines: [Line], purchase: Size, sale: Size) fails 
   stock_value = rows[purchase].amount.mul_div(left, rows[purchase].quantity, :half_up)
     else panic("what's left of a purchase is no more than was bought")
   drawn = lines[purchase].stock_value - stock_value
+  spec given = matched(rows[sale], lines[sale])
+  prove costing.cost(exact(rows), sale, given + units) == lines[sale].cost.units + drawn.units by {
+    nearest_is_share(exact(rows)[purchase], left + units, lines[purchase].stock_value.units)
+    nearest_is_share(exact(rows)[purchase], left, stock_value.units)
+    costing.cost_of_next(exact(rows), sale, given, purchase, left + units, units)
+  }
+
   cost = lines[sale].cost.checked_add(drawn) else fail :overflow(sale)
 
   lines[purchase] = Line { ..lines[purchase], unmatched: left, stock_value }

@@ -171,3 +171,43 @@ spec fn is_due(purchase: Movement, sale: Movement) -> Bool {
   purchase.product < sale.product
     or (purchase.product == sale.product and purchase.date <= sale.date)
 }
+
+pub spec fn exact(rows: [Movement]) -> [Row] {
+  rows.map(row => Row {
+    product: row.product,
+    date: row.date,
+    kind: row.kind,
+    quantity: row.quantity,
+    cents: row.amount.units,
+  })
+}
+
+// The units that a row has given or been given so far.
+spec fn matched(row: Movement, line: Line) -> Int { row.quantity - line.unmatched }
+
+// Whether each sale has been charged for just the units that it has been given.
+spec fn are_costed(rows: [Movement], lines: [Line]) -> Bool {
+  lines.size == rows.size and every at, row in rows {
+    row.kind is :purchase
+      or lines[at].cost.units == costing.cost(exact(rows), at, matched(row, lines[at]))
+  }
+}
+
+// Whether a sale's next unit has the same place in line as a purchase's.
+spec fn are_level(rows: [Movement], lines: [Line], purchase: Int, sale: Int) -> Bool {
+  lines.size == rows.size
+    and 0 <= purchase < rows.size
+    and 0 <= sale < rows.size
+    and costing.ahead(exact(rows), purchase).sum() + matched(rows[purchase], lines[purchase])
+      == costing.ahead(exact(rows), sale).sum() + matched(rows[sale], lines[sale])
+}
+
+// Whether each line has the figure that the rule for costs gives.
+pub spec fn are_final(rows: [Movement], lines: [Line]) -> Bool {
+  lines.size == rows.size and every at, row in rows {
+    match row.kind {
+      :purchase => lines[at].stock_value.units == costing.stock_value(exact(rows), at)
+      :sale => lines[at].cost.units == costing.cost(exact(rows), at, row.quantity)
+    }
+  }
+}

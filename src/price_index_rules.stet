@@ -66,6 +66,20 @@ pub spec fn is_restated(restated: Int, cents: Int, series: [Series], from: Int, 
   )
 }
 
+// The one number of which `is_restated` is true, however large it is.
+pub spec fn restated_cents(cents: Int, series: [Series], from: Int, to: Int) -> Int {
+  nearest(cents * factor_numerator(series, from, to), factor_denominator(series, from, to))
+}
+
+pub spec fn nearest(numerator: Int, denominator: Int) -> Int {
+  claim if denominator > 0 { is_nearest(result, numerator, denominator) }
+  claim every cents: Int {
+    if is_nearest(cents, numerator, denominator) { cents == result }
+  }
+
+  if denominator <= 0 { 0 } else { (2 * numerator + denominator).floor_div(2 * denominator) }
+}
+
 // Whether `cents` is the whole number nearest to `numerator / denominator`, with halves going up.
 pub spec fn is_nearest(cents: Int, numerator: Int, denominator: Int) -> Bool {
   -denominator < 2 * (cents * denominator - numerator) <= denominator

@@ -9,6 +9,15 @@ pub proof fn sums_add_up(a: [Int], b: [Int], c: [Int], all: [Int]) {
   if all.size > 0 { sums_add_up(a[1..], b[1..], c[1..], all[1..]) }
 }
 
+pub proof fn two_sums_add_up(a: [Int], b: [Int], all: [Int]) {
+  require a.size == all.size, b.size == all.size
+  require every at in 0..all.size { a[at] + b[at] == all[at] }
+  claim a.sum() + b.sum() == all.sum()
+  decreases all.size
+
+  if all.size > 0 { two_sums_add_up(a[1..], b[1..], all[1..]) }
+}
+
 pub proof fn two_terms_change(before: [Int], after: [Int], a: Int, b: Int) {
   require before.size == after.size, 0 <= a < after.size, 0 <= b < after.size, a != b
   require every at in 0..after.size { at == a or at == b or before[at] == after[at] }

@@ -1,0 +1,84 @@
+// Lemmas that tie matching to the rule for costs.
+
+part of fifo
+
+// The quantities of the rows that are ahead of this one, and its own matched units.
+spec fn matched_through(rows: [Movement], lines: [Line], at: Int) -> [Int] {
+  require lines.size == rows.size, 0 <= at < rows.size
+  claim result.sum() == costing.ahead(exact(rows), at).sum() + matched(rows[at], lines[at])
+
+  costing.ahead(exact(rows), at).with_item_at(at, matched(rows[at], lines[at]))
+}
+
+proof fn next_units_are_level(
+  rows: [Movement],
+  lines: [Line],
+  purchases: [Size],
+  next: Int,
+  sales: [Size],
+  current: Int,
+) {
+  require are_lines_of(lines, rows), units_balance(rows, lines), is_first_in_first_out(rows, lines)
+  require is_queue(rows, purchases, :purchase), is_queue(rows, sales, :sale)
+  require 0 <= next < purchases.size, 0 <= current < sales.size
+  require rows[purchases[next]].product == rows[sales[current]].product
+  require lines[purchases[next]].unmatched > 0
+  require has_passed(rows, lines, purchases, next, rows[sales[current]].product)
+  require has_served(rows, lines, sales, current)
+  claim are_level(rows, lines, purchases[next], sales[current])
+
+  purchase = purchases[next]
+  sale = sales[current]
+  changed = matched_changes(rows, lines, rows[sale].product, last_date)
+  bought = matched_through(rows, lines, purchase)
+  sold = matched_through(rows, lines, sale)
+  prove every at in 0..rows.size {
+    if costing.is_ahead(exact(rows), at, purchase) { lines[at].unmatched == 0 }
+  }
+
+  prove every at in 0..rows.size {
+    if costing.is_ahead(exact(rows), at, sale) { lines[at].unmatched == 0 }
+  }
+
+  prove every at in 0..rows.size {
+    if costing.is_ahead(exact(rows), sale, at) { lines[at].unmatched == rows[at].quantity }
+  }
+
+  prove every at in 0..rows.size {
+    if costing.is_ahead(exact(rows), purchase, at) { lines[at].unmatched == rows[at].quantity }
+  }
+
+  sums.two_sums_add_up(changed, sold, bought)
+}
+
+proof fn nearest_is_share(row: Row, units: Int, value: Int) {
+  require row.quantity > 0, row.cents >= 0, units >= 0
+  require is_nearest(value, row.cents * units, row.quantity)
+  claim value == costing.share(row, units)
+}
+
+// Once every sale is filled, each purchase has the stock that the rule leaves it.
+proof fn stock_is_final(rows: [Movement], lines: [Line], purchase: Int) {
+  require are_lines_of(lines, rows), units_balance(rows, lines), is_first_in_first_out(rows, lines)
+  require every at, row in rows { row.kind is :purchase or lines[at].unmatched == 0 }
+  require 0 <= purchase < rows.size, rows[purchase].kind is :purchase
+  claim lines[purchase].stock_value.units == costing.stock_value(exact(rows), purchase)
+
+  product = rows[purchase].product
+  sold = costing.sold(exact(rows), product)
+  given = range_list(0, rows.size).map(at => {
+    is_stock = rows[at].product == product and rows[at].kind is :purchase
+    if is_stock { matched(rows[at], lines[at]) } else { 0 }
+  })
+
+  sums.two_sums_add_up(matched_changes(rows, lines, product, last_date), sold, given)
+  through = matched_through(rows, lines, purchase)
+  if lines[purchase].unmatched > 0 { sums.smaller_terms(given, through) }
+  if lines[purchase].unmatched < rows[purchase].quantity { sums.smaller_terms(through, given) }
+  prove lines[purchase].unmatched == costing.units_left(exact(rows), purchase, sold.sum())
+  nearest_is_share(
+    exact(rows)[purchase],
+    lines[purchase].unmatched,
+    lines[purchase].stock_value.units,
+  )
+}
