@@ -81,6 +81,9 @@ export fn restate(
       and movements.held(movements.products[row], movements.dates[row]) < 0
   }
 
+  // Of several short sales, the one that's named is the earliest of the lowest product.
+  claim if fails :not_held(row) { costing.is_first_unfilled(exact, row) }
+
   // **Oldest first.** Nothing is taken from a purchase while an older one has any value left.
   claim if succeeds {
     every older in 0..stock_values.size {

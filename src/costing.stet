@@ -64,3 +64,28 @@ pub spec fn cost(rows: [Row], sale: Int, units: Int) -> Int {
   gone = ahead(rows, sale).sum()
   values_left(rows, row.product, gone).sum() - values_left(rows, row.product, gone + units).sum()
 }
+
+// The quantities of a product's purchases up to a date, and 0 for the other rows.
+pub spec fn bought(rows: [Row], product: Int, date: Int) -> [Int] {
+  rows.map(row => {
+    if row.product == product and row.kind is :purchase and row.date <= date {
+      row.quantity
+    } else {
+      0
+    }
+  })
+}
+
+// Whether a row is a sale whose last unit hadn't been bought by its date.
+pub spec fn is_unfilled(rows: [Row], at: Int) -> Bool {
+  rows.get(at) is some(row)
+    and row.kind is :sale
+    and ahead(rows, at).sum() + row.quantity > bought(rows, row.product, row.date).sum()
+}
+
+// Whether a sale is the earliest unfilled one, of the lowest product that has any.
+pub spec fn is_first_unfilled(rows: [Row], at: Int) -> Bool {
+  is_unfilled(rows, at) and every other, row in rows {
+    if row.product < rows[at].product or is_ahead(rows, other, at) { not is_unfilled(rows, other) }
+  }
+}

@@ -27,6 +27,7 @@ pub fn match_sales(rows: [Movement]) -> List<Line> fails Problem {
 
   claim succeeds or fails :not_held(_) | :overflow(_)
   claim if fails :not_held(sale) { is_short(rows, sale) }
+  claim if fails :not_held(sale) { costing.is_first_unfilled(exact(rows), sale) }
   claim terminates
 
   var lines = rows.map(row => unmatched_line(row))
@@ -48,6 +49,7 @@ pub fn match_sales(rows: [Movement]) -> List<Line> fails Problem {
       decreases (purchases.size - next, lines[sale].unmatched)
 
       proof short_unless_next_has_stock(rows, lines, purchases, next, sales, done)
+      proof first_unfilled_unless_next_has_stock(rows, lines, purchases, next, sales, done)
       purchase = purchases.get(next) else fail :not_held(sale)
       if rows[purchase].product < rows[sale].product or lines[purchase].unmatched == 0 {
         next += 1

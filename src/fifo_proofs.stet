@@ -82,3 +82,63 @@ proof fn stock_is_final(rows: [Movement], lines: [Line], purchase: Int) {
     lines[purchase].stock_value.units,
   )
 }
+
+// A sale that has all its units, as do those ahead of it, took none before it was bought.
+proof fn served_is_filled(rows: [Movement], lines: [Line], sale: Int) {
+  require are_lines_of(lines, rows), units_balance(rows, lines), 0 <= sale < rows.size
+  require rows[sale].kind is :sale
+  require every at in 0..rows.size {
+    if at == sale or costing.is_ahead(exact(rows), at, sale) { lines[at].unmatched == 0 }
+  }
+
+  claim not costing.is_unfilled(exact(rows), sale)
+
+  row = rows[sale]
+  changed = matched_changes(rows, lines, row.product, row.date)
+  sold = matched_through(rows, lines, sale)
+  both = range_list(0, rows.size).map(at => changed[at] + sold[at])
+  sums.two_sums_add_up(changed, sold, both)
+  sums.smaller_terms(both, costing.bought(exact(rows), row.product, row.date))
+}
+
+// A sale that's still waiting is the first that can't be filled, if all that was bought by its date
+// has gone.
+proof fn first_unfilled_unless_next_has_stock(
+  rows: [Movement],
+  lines: [Line],
+  purchases: [Size],
+  next: Int,
+  sales: [Size],
+  current: Int,
+) {
+  require are_lines_of(lines, rows), units_balance(rows, lines)
+  require is_queue(rows, purchases, :purchase), is_queue(rows, sales, :sale)
+  require 0 <= next, 0 <= current < sales.size, lines[sales[current]].unmatched > 0
+  require has_passed(rows, lines, purchases, next, rows[sales[current]].product)
+  require has_served(rows, lines, sales, current)
+  claim costing.is_first_unfilled(exact(rows), sales[current])
+    or (next < purchases.size and is_due(rows[purchases[next]], rows[sales[current]]))
+
+  sale = sales[current]
+  row = rows[sale]
+  if next < purchases.size and is_due(rows[purchases[next]], row) { return }
+
+  prove every at in 0..rows.size {
+    if rows[at].kind is :sale and comes_before(rows, at, sale) { lines[at].unmatched == 0 }
+  }
+
+  prove every at in 0..rows.size {
+    if rows[at].kind is :sale and comes_before(rows, at, sale) {
+      not costing.is_unfilled(exact(rows), at)
+    }
+  } by {
+    served_is_filled(rows, lines, at)
+  }
+
+  changed = matched_changes(rows, lines, row.product, last_date)
+  sold = matched_through(rows, lines, sale)
+  both = range_list(0, rows.size).map(at => changed[at] + sold[at])
+  sums.two_sums_add_up(changed, sold, both)
+  sums.smaller_terms(costing.bought(exact(rows), row.product, row.date), both)
+  prove costing.is_unfilled(exact(rows), sale)
+}
