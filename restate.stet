@@ -124,6 +124,12 @@ export fn restate(
   }
 
   prove exact == fifo.exact(rows)
+  prove every at, row in rows {
+    row.kind == movements.kinds[at]
+      and row.product == movements.products[at]
+      and row.date == movements.dates[at]
+  }
+
   lines = fifo.match_sales(rows)
 
   // Nothing can fail from here on.
@@ -178,6 +184,7 @@ fn in_closing_money(take rows: List<Movement>, series: [Series], closing: Month)
   }
 
   claim if fails :missing_month(month) { not has_month(series, month) }
+  claim never fails :not_held(_)
 
   index = price_index.splice(series)
   closing_level = index.level(closing)

@@ -11,12 +11,34 @@ pub type Month = Int
 // The year needs all four digits. Otherwise a month, or a date with a short year such as 240315,
 // could pass for a date in antiquity.
 pub fn is_date(date: Date) -> Bool {
+  claim result == is_real_date(date)
+
   date >= 1000_00_00 and time.Date.of(date / 1_00_00, date / 1_00 % 100, date % 100) is not none
 }
 
-pub fn is_month(month: Month) -> Bool { 1000_00 <= month <= 9999_12 and 1 <= month % 100 <= 12 }
+pub fn is_month(month: Month) -> Bool {
+  claim result == is_real_month(month)
+
+  1000_00 <= month <= 9999_12 and 1 <= month % 100 <= 12
+}
 
 pub fn month_of(date: Date) -> Month { date / 100 }
 
 // Writes a month as in 2024-03.
 pub fn month_text(month: Month) -> Text { "{month / 100}-{(month % 100).zero_pad(2)}" }
+
+// The Gregorian calendar from the year 1000 to 9999, for claims to use.
+pub spec fn is_real_month(month: Int) -> Bool {
+  1000 <= month / 100 <= 9999 and 1 <= month % 100 <= 12
+}
+
+pub spec fn is_real_date(date: Int) -> Bool {
+  year = date / 1_00_00
+  days = match date / 100 % 100 {
+    2 => if year % 400 == 0 or (year % 4 == 0 and year % 100 != 0) { 29 } else { 28 }
+    4 | 6 | 9 | 11 => 30
+    else => 31
+  }
+
+  is_real_month(date / 100) and 1 <= date % 100 <= days
+}

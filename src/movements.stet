@@ -2,7 +2,7 @@
 
 part movements_rules
 
-import ./calendar { Date, Month, is_date, is_month, month_of }
+import ./calendar { Date, Month, is_date, is_month, is_real_date, is_real_month, month_of }
 import ./problem { Problem }
 
 pub type Money = Decimal(2)
@@ -26,6 +26,8 @@ pub data Movement { product: Int, date: Date, kind: Kind, quantity: Quantity, am
 
 // Whether every column has `size` rows.
 pub fn Movements.has_size(self, size: Size) -> Bool {
+  claim result == every one in @sizes() { one == size }
+
   @products.size == size
     and @dates.size == size
     and @kinds.size == size
@@ -36,12 +38,23 @@ pub fn Movements.has_size(self, size: Size) -> Bool {
 // Returns the rows, or fails at the first that can't be part of the books at `closing`.
 pub fn Movements.rows(self, closing: Month) -> List<Movement> fails Problem {
   claim if succeeds { @has_rows(result) }
+  claim if fails problem { @has_problem(closing, problem) }
+  claim if succeeds {
+    every problem: Problem { not @has_problem(closing, problem) }
+  }
 
   if not @has_size(@products.size) { fail :uneven_columns }
   if not is_month(closing) { fail :bad_closing_month }
 
   var rows = List<Movement>()
   for row, date in @dates {
+    invariant every done in 0..row {
+      is_real_date(@dates[done])
+        and @dates[done] / 100 <= closing
+        and @quantities[done] > 0
+        and @amounts[done] >= 0
+    }
+
     if not is_date(date) { fail :bad_date(row) }
     if month_of(date) > closing { fail :after_closing(row) }
     quantity = Quantity.of(@quantities[row]) else fail :bad_quantity(row)

@@ -2,6 +2,23 @@
 
 part of movements
 
+pub spec fn Movements.sizes(self) -> [Int] {
+  [@products.size, @dates.size, @kinds.size, @quantities.size, @amounts.size]
+}
+
+// Whether a problem is one of the columns' own or the closing month's, and they really have it.
+pub spec fn Movements.has_problem(self, closing: Month, problem: Problem) -> Bool {
+  match problem {
+    :uneven_columns => any size in @sizes() { size != @dates.size }
+    :bad_closing_month => not is_real_month(closing)
+    :bad_date(row) => @dates.get(row) is some(date) and not is_real_date(date)
+    :after_closing(row) => @dates.get(row) is some(date) and date / 100 > closing
+    :bad_quantity(row) => @quantities.get(row) is some(quantity) and quantity <= 0
+    :negative_amount(row) => @amounts.get(row) is some(amount) and amount < 0
+    else => false
+  }
+}
+
 // Whether `rows` says just what the columns do.
 pub spec fn Movements.has_rows(self, rows: [Movement]) -> Bool {
   @has_size(@products.size) and rows.size == @products.size and every at, row in rows {
