@@ -6,7 +6,7 @@
 part price_index_rules
 
 import big { Integer }
-import ./calendar { Month, is_month }
+import ./calendar { Month, is_month, is_real_month }
 import ./movements { Amount, Money }
 import ./problem { Entry, Link, Problem }
 
@@ -29,12 +29,18 @@ pub type PriceIndex { pub readonly series: [Series], segments: List<Segment> }
 
 pub fn splice(series: [Series]) -> PriceIndex fails Problem {
   claim if succeeds { identical(result.series, series) }
+  claim if fails problem { has_problem(series, problem) }
+  claim if succeeds {
+    every problem: Problem { not has_problem(series, problem) }
+  }
+
   claim never fails :missing_month(_)
 
   var segments = List<Segment>()
   for number, one in series {
     invariant segments.size == number
     invariant every at, segment in segments { segment.is_from(series, at) }
+    invariant every done in 0..number { is_good(series, done) }
 
     if one.months.size != one.levels.size { fail :bad_series(number) }
     start = one.months.min() else fail :bad_series(number)
@@ -56,12 +62,22 @@ pub fn splice(series: [Series]) -> PriceIndex fails Problem {
 fn levels_by_month(series: Series, number: Size) -> Map<Month, Level> fails Problem {
   require series.months.size == series.levels.size
   claim if succeeds { has_levels_of(result, series) }
+  claim if succeeds {
+    every at in 0..series.months.size { series.is_good_at(at) }
+  }
+
+  claim if fails problem {
+    problem is :bad_index_month(entry) | :bad_index_level(entry) | :conflicting_levels(entry)
+      and entry.series == number
+      and series.has_bad_entry(entry.position, problem)
+  }
 
   var levels = Map<Month, Level>()
   for position, month in series.months {
     invariant every at in 0..position { levels.get(series.months[at]) == series.levels[at] }
+    invariant every at in 0..position { series.is_good_at(at) }
     invariant every known: Int {
-      if levels.has(known) { series.months.has(known) }
+      if levels.has(known) { series.months[..position].has(known) }
     }
 
     entry = Entry { series: number, position }

@@ -10,6 +10,31 @@ spec fn Series.listed(self, month: Int) -> Int {
   @levels.get(at) else 0
 }
 
+// Whether a problem is one of the series' own, and they really have it.
+pub spec fn has_problem(series: [Series], problem: Problem) -> Bool {
+  match problem {
+    :bad_series(number) => series.get(number) is some(one)
+      and (one.months.size == 0 or one.months.size != one.levels.size)
+    :bad_index_month(entry) | :bad_index_level(entry) | :conflicting_levels(entry) =>
+      series.get(entry.series) is some(one) and one.has_bad_entry(entry.position, problem)
+    :no_link(link) => 0 < link.series < series.size
+      and link.month == series[link.series].start()
+      and not series[link.series - 1].months.has(link.month)
+    else => false
+  }
+}
+
+spec fn Series.has_bad_entry(self, at: Int, problem: Problem) -> Bool {
+  month = @months.get(at) else return false
+  level = @levels.get(at) else return false
+  match problem {
+    :bad_index_month(_) => not is_real_month(month)
+    :bad_index_level(_) => level <= 0
+    :conflicting_levels(_) => level != @listed(month)
+    else => false
+  }
+}
+
 // The last of the series that have begun by this month, or -1 if none has.
 spec fn in_force(series: [Series], month: Int) -> Int {
   series.find_last_where(one => one.start() <= month) else -1
@@ -101,4 +126,19 @@ spec fn Segment.is_from(self, series: [Series], number: Int) -> Bool {
     and @start == series[number].start()
     and has_levels_of(@levels, series[number])
     and @to_first_base.is_exactly(older_links(series, number), newer_links(series, number))
+}
+
+spec fn Series.is_good_at(self, at: Int) -> Bool {
+  0 <= at < @months.size
+    and at < @levels.size
+    and is_real_month(@months[at])
+    and @levels[at] > 0
+    and @levels[at] == @listed(@months[at])
+}
+
+spec fn is_good(series: [Series], number: Int) -> Bool {
+  one = series.get(number) else return false
+  0 < one.months.size == one.levels.size
+    and (number == 0 or series[number - 1].months.has(one.start()))
+    and every at in 0..one.months.size { one.is_good_at(at) }
 }
