@@ -110,6 +110,18 @@ export fn restate(
     every row, value in stock_values { 0 <= value <= restated_costs[row] }
   }
 
+  // **Good books are accepted, and bad ones aren't.** A refusal names a problem that's really
+  // there.
+  spec outputs_fit = every column in [restated_costs.size, real_margins.size, stock_values.size] {
+    column == movements.dates.size
+  }
+
+  claim if not outputs_fit { fails :uneven_columns }
+  claim if outputs_fit and fails problem { books.has_problem(movements, series, closing, problem) }
+  claim if succeeds {
+    every problem: Problem { not books.has_problem(movements, series, closing, problem) }
+  }
+
   // Every call ends.
   claim terminates
 
@@ -183,8 +195,19 @@ fn in_closing_money(take rows: List<Movement>, series: [Series], closing: Month)
       and every at, row in result { is_in_closing_money(row, (old rows)[at], series, closing) }
   }
 
-  claim if fails :missing_month(month) { not has_month(series, month) }
-  claim never fails :not_held(_)
+  claim if succeeds {
+    every problem: Problem { not price_index.has_problem(series, problem) }
+  }
+
+  claim if fails problem {
+    match problem {
+      :missing_month(month) => not has_month(series, month)
+        and (month == closing or any row in old rows { row.date / 100 == month })
+      :overflow(at) => (old rows).get(at) is some(row)
+        and restated_cents(row.amount.units, series, row.date / 100, closing) >= 1 << 63
+      else => price_index.has_problem(series, problem)
+    }
+  }
 
   index = price_index.splice(series)
   closing_level = index.level(closing)

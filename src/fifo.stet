@@ -28,6 +28,11 @@ pub fn match_sales(rows: [Movement]) -> List<Line> fails Problem {
   claim succeeds or fails :not_held(_) | :overflow(_)
   claim if fails :not_held(sale) { is_short(rows, sale) }
   claim if fails :not_held(sale) { costing.is_first_unfilled(exact(rows), sale) }
+  claim if succeeds {
+    every at in 0..rows.size { not costing.is_unfilled(exact(rows), at) }
+  }
+
+  claim if fails :overflow(at) { costs_too_much(rows, at) }
   claim terminates
 
   var lines = rows.map(row => unmatched_line(row))
@@ -75,6 +80,12 @@ pub fn match_sales(rows: [Movement]) -> List<Line> fails Problem {
     stock_is_final(rows, lines, at)
   }
 
+  prove every at, row in rows {
+    if row.kind is :sale { not costing.is_unfilled(exact(rows), at) }
+  } by {
+    served_is_filled(rows, lines, at)
+  }
+
   lines
 }
 
@@ -112,6 +123,7 @@ fn draw(rows: [Movement], edit lines: [Line], purchase: Size, sale: Size) fails 
   proved require can_supply(rows[purchase], rows[sale])
   proved require are_level(rows, lines, purchase, sale), are_costed(rows, lines)
   claim fails :overflow(_) or succeeds
+  claim if fails :overflow(at) { costs_too_much(rows, at) }
   claim are_costed(rows, lines)
   claim are_lines_of(lines, rows)
   claim if succeeds {
@@ -141,6 +153,7 @@ fn draw(rows: [Movement], edit lines: [Line], purchase: Size, sale: Size) fails 
     costing.cost_of_next(exact(rows), sale, given, purchase, left + units, units)
   }
 
+  proof costing.cost_grows(exact(rows), sale, given + units, rows[sale].quantity)
   cost = lines[sale].cost.checked_add(drawn) else fail :overflow(sale)
 
   lines[purchase] = Line { ..lines[purchase], unmatched: left, stock_value }

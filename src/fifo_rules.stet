@@ -211,3 +211,10 @@ pub spec fn are_final(rows: [Movement], lines: [Line]) -> Bool {
     }
   }
 }
+
+// Whether a row is a sale whose cost doesn't fit in 64 bits.
+pub spec fn costs_too_much(rows: [Movement], at: Int) -> Bool {
+  rows.get(at) is some(row)
+    and row.kind is :sale
+    and costing.cost(exact(rows), at, row.quantity) >= 1 << 63
+}

@@ -102,6 +102,10 @@ pub spec fn nearest(numerator: Int, denominator: Int) -> Int {
     if is_nearest(cents, numerator, denominator) { cents == result }
   }
 
+  claim if denominator > 0 and 2 * numerator >= (2 * Int.max_value() + 1) * denominator {
+    result >= 1 << 63
+  }
+
   if denominator <= 0 { 0 } else { (2 * numerator + denominator).floor_div(2 * denominator) }
 }
 
