@@ -105,6 +105,18 @@ export fn restate(
     }
   }
 
+  // No sale is charged less for a unit than the cheapest that had been bought by its date, or more
+  // than the dearest. This doesn't rest on the rule above, so it would catch a mistake there.
+  claim if succeeds {
+    every at, row in exact {
+      every low: Int, high: Int {
+        if row.kind is :sale and costing.has_unit_costs(exact, row, low, high) {
+          low * row.quantity <= restated_costs[at].units <= high * row.quantity
+        }
+      }
+    }
+  }
+
   // No cost is negative, and no stock is worth less than nothing or more than it cost.
   claim if succeeds {
     every row, value in stock_values { 0 <= value <= restated_costs[row] }

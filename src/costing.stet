@@ -89,3 +89,13 @@ pub spec fn is_first_unfilled(rows: [Row], at: Int) -> Bool {
     if row.product < rows[at].product or is_ahead(rows, other, at) { not is_unfilled(rows, other) }
   }
 }
+
+// Whether every unit of a sale's product that was bought by its date cost from `low` to `high`
+// cents.
+pub spec fn has_unit_costs(rows: [Row], sale: Row, low: Int, high: Int) -> Bool {
+  every row in rows {
+    if row.kind is :purchase and row.product == sale.product and row.date <= sale.date {
+      low * row.quantity <= row.cents <= high * row.quantity
+    }
+  }
+}

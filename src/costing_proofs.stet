@@ -63,3 +63,16 @@ pub proof fn cost_of_next(
   prove after == before.with_item_at(purchase, after[purchase])
   prove before.sum() - after.sum() == before[purchase] - after[purchase]
 }
+
+// Rounding never takes the cost of a unit past a whole number of cents.
+pub proof fn share_keeps_unit_cost(row: Row, left: Int, units: Int, low: Int, high: Int) {
+  require row.quantity > 0, units >= 0, low * row.quantity <= row.cents <= high * row.quantity
+  claim low * units <= share(row, left) - share(row, left - units) <= high * units
+
+  prove low * row.quantity * units <= row.cents * units <= high * row.quantity * units
+
+  fall = share(row, left) - share(row, left - units)
+  prove -row.quantity < fall * row.quantity - row.cents * units < row.quantity
+  prove (fall - low * units + 1) * row.quantity > 0
+  prove (high * units - fall + 1) * row.quantity > 0
+}

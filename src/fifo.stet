@@ -33,6 +33,12 @@ pub fn match_sales(rows: [Movement]) -> List<Line> fails Problem {
   }
 
   claim if fails :overflow(at) { costs_too_much(rows, at) }
+  claim if succeeds {
+    every at, row in rows {
+      row.kind is :purchase or is_fair(rows, at, result[at].cost.units, row.quantity)
+    }
+  }
+
   claim terminates
 
   var lines = rows.map(row => unmatched_line(row))
@@ -45,6 +51,7 @@ pub fn match_sales(rows: [Movement]) -> List<Line> fails Problem {
     invariant is_sound(rows, lines)
     invariant units_balance(rows, lines)
     invariant are_costed(rows, lines)
+    invariant are_fairly_charged(rows, lines)
     invariant has_served(rows, lines, sales, done)
     invariant done == sales.size or lines[sales[done]].unmatched == rows[sales[done]].quantity
     invariant done == sales.size
@@ -125,6 +132,7 @@ fn draw(rows: [Movement], edit lines: [Line], purchase: Size, sale: Size) fails 
   claim fails :overflow(_) or succeeds
   claim if fails :overflow(at) { costs_too_much(rows, at) }
   claim are_costed(rows, lines)
+  claim if are_fairly_charged(rows, old lines) { are_fairly_charged(rows, lines) }
   claim are_lines_of(lines, rows)
   claim if succeeds {
     moved = min((old lines)[purchase].unmatched, (old lines)[sale].unmatched)
@@ -151,6 +159,14 @@ fn draw(rows: [Movement], edit lines: [Line], purchase: Size, sale: Size) fails 
     nearest_is_share(exact(rows)[purchase], left + units, lines[purchase].stock_value.units)
     nearest_is_share(exact(rows)[purchase], left, stock_value.units)
     costing.cost_of_next(exact(rows), sale, given, purchase, left + units, units)
+  }
+
+  prove if are_fairly_charged(rows, lines) {
+    is_fair(rows, sale, lines[sale].cost.units + drawn.units, given + units)
+  } by {
+    nearest_is_share(exact(rows)[purchase], left + units, lines[purchase].stock_value.units)
+    nearest_is_share(exact(rows)[purchase], left, stock_value.units)
+    stays_fair(rows, sale, lines[sale].cost.units, given, purchase, left + units, units)
   }
 
   proof costing.cost_grows(exact(rows), sale, given + units, rows[sale].quantity)

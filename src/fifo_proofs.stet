@@ -142,3 +142,29 @@ proof fn first_unfilled_unless_next_has_stock(
   sums.smaller_terms(costing.bought(exact(rows), row.product, row.date), both)
   prove costing.is_unfilled(exact(rows), sale)
 }
+
+proof fn stays_fair(
+  rows: [Movement],
+  sale: Int,
+  cents: Int,
+  given: Int,
+  purchase: Int,
+  left: Int,
+  units: Int,
+) {
+  require is_fair(rows, sale, cents, given), 0 <= purchase < rows.size, units >= 0
+  require rows[purchase].kind is :purchase, is_due(rows[purchase], rows[sale])
+  require rows[purchase].product == rows[sale].product
+
+  spec row = exact(rows)[purchase]
+  spec total = cents + costing.share(row, left) - costing.share(row, left - units)
+  claim is_fair(rows, sale, total, given + units)
+
+  prove every low: Int, high: Int {
+    if costing.has_unit_costs(exact(rows), exact(rows)[sale], low, high) {
+      low * (given + units) <= total <= high * (given + units)
+    }
+  } by {
+    costing.share_keeps_unit_cost(row, left, units, low, high)
+  }
+}

@@ -218,3 +218,21 @@ pub spec fn costs_too_much(rows: [Movement], at: Int) -> Bool {
     and row.kind is :sale
     and costing.cost(exact(rows), at, row.quantity) >= 1 << 63
 }
+
+// Whether the units that each sale has been given cost no less than the cheapest that it could have
+// had, and no more than the dearest.
+pub spec fn are_fairly_charged(rows: [Movement], lines: [Line]) -> Bool {
+  opaque
+  lines.size == rows.size and every at, row in rows {
+    row.kind is :purchase or is_fair(rows, at, lines[at].cost.units, matched(row, lines[at]))
+  }
+}
+
+pub spec fn is_fair(rows: [Movement], sale: Int, cents: Int, units: Int) -> Bool {
+  opaque
+  0 <= sale < rows.size and every low: Int, high: Int {
+    if costing.has_unit_costs(exact(rows), exact(rows)[sale], low, high) {
+      low * units <= cents <= high * units
+    }
+  }
+}
