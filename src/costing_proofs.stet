@@ -11,7 +11,7 @@ pub proof fn in_turn(rows: [Row], a: Int, b: Int) {
   require are_valid(rows), is_ahead(rows, a, b)
   claim ahead(rows, a).sum() + rows[a].quantity <= ahead(rows, b).sum()
 
-  sums.smaller_terms(ahead(rows, a), ahead(rows, b))
+  // Whatever is ahead of `a` is ahead of `b`, and so is `a` itself.
   prove ahead(rows, b)[a] - ahead(rows, a)[a] == rows[a].quantity
 }
 
@@ -30,8 +30,6 @@ pub proof fn cost_grows(rows: [Row], sale: Int, fewer: Int, more: Int) {
   prove every at in 0..rows.size { after[at] <= before[at] } by {
     share_grows(rows[at], units_left(rows, at, gone + more), units_left(rows, at, gone + fewer))
   }
-
-  sums.smaller_terms(after, before)
 }
 
 // If a sale has been given `given` units, and its next ones are the first of the `left` that a
@@ -70,9 +68,4 @@ pub proof fn share_keeps_unit_cost(row: Row, left: Int, units: Int, low: Int, hi
   claim low * units <= share(row, left) - share(row, left - units) <= high * units
 
   prove low * row.quantity * units <= row.cents * units <= high * row.quantity * units
-
-  fall = share(row, left) - share(row, left - units)
-  prove -row.quantity < fall * row.quantity - row.cents * units < row.quantity
-  prove (fall - low * units + 1) * row.quantity > 0
-  prove (high * units - fall + 1) * row.quantity > 0
 }

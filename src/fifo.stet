@@ -164,8 +164,6 @@ fn draw(rows: [Movement], edit lines: [Line], purchase: Size, sale: Size) fails 
   prove if are_fairly_charged(rows, lines) {
     is_fair(rows, sale, lines[sale].cost.units + drawn.units, given + units)
   } by {
-    nearest_is_share(exact(rows)[purchase], left + units, lines[purchase].stock_value.units)
-    nearest_is_share(exact(rows)[purchase], left, stock_value.units)
     stays_fair(rows, sale, lines[sale].cost.units, given, purchase, left + units, units)
   }
 

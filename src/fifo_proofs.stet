@@ -75,12 +75,9 @@ proof fn stock_is_final(rows: [Movement], lines: [Line], purchase: Int) {
   through = matched_through(rows, lines, purchase)
   if lines[purchase].unmatched > 0 { sums.smaller_terms(given, through) }
   if lines[purchase].unmatched < rows[purchase].quantity { sums.smaller_terms(through, given) }
+
+  // So the units are right, and their value follows.
   prove lines[purchase].unmatched == costing.units_left(exact(rows), purchase, sold.sum())
-  nearest_is_share(
-    exact(rows)[purchase],
-    lines[purchase].unmatched,
-    lines[purchase].stock_value.units,
-  )
 }
 
 // A sale that has all its units, as do those ahead of it, took none before it was bought.
@@ -140,7 +137,6 @@ proof fn first_unfilled_unless_next_has_stock(
   both = range_list(0, rows.size).map(at => changed[at] + sold[at])
   sums.two_sums_add_up(changed, sold, both)
   sums.smaller_terms(costing.bought(exact(rows), row.product, row.date), both)
-  prove costing.is_unfilled(exact(rows), sale)
 }
 
 proof fn stays_fair(

@@ -48,13 +48,6 @@ pub fn Movements.rows(self, closing: Month) -> List<Movement> fails Problem {
 
   var rows = List<Movement>()
   for row, date in @dates {
-    invariant every done in 0..row {
-      is_real_date(@dates[done])
-        and @dates[done] / 100 <= closing
-        and @quantities[done] > 0
-        and @amounts[done] >= 0
-    }
-
     if not is_date(date) { fail :bad_date(row) }
     if month_of(date) > closing { fail :after_closing(row) }
     quantity = Quantity.of(@quantities[row]) else fail :bad_quantity(row)

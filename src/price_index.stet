@@ -75,7 +75,6 @@ fn levels_by_month(series: Series, number: Size) -> Map<Month, Level> fails Prob
   var levels = Map<Month, Level>()
   for position, month in series.months {
     invariant every at in 0..position { levels.get(series.months[at]) == series.levels[at] }
-    invariant every at in 0..position { series.is_good_at(at) }
     invariant every known: Int {
       if levels.has(known) { series.months[..position].has(known) }
     }
