@@ -1,4 +1,4 @@
-// Lemmas that tie matching to the rule for costs.
+// Lemmas for the claims about matching.
 
 part of fifo
 
@@ -10,6 +10,7 @@ spec fn matched_through(rows: [Movement], lines: [Line], at: Int) -> [Int] {
   costing.ahead(exact(rows), at).with_item_at(at, matched(rows[at], lines[at]))
 }
 
+// Purchases have given as many units as sales have had, both in order, so the next ones line up.
 proof fn next_units_are_level(
   rows: [Movement],
   lines: [Line],
@@ -98,6 +99,32 @@ proof fn served_is_filled(rows: [Movement], lines: [Line], sale: Int) {
   sums.smaller_terms(both, costing.bought(exact(rows), row.product, row.date))
 }
 
+// A sale that's still waiting is short, if all that was bought by its date has gone.
+proof fn short_unless_next_has_stock(
+  rows: [Movement],
+  lines: [Line],
+  purchases: [Size],
+  next: Int,
+  sales: [Size],
+  current: Int,
+) {
+  require are_lines_of(lines, rows), units_balance(rows, lines)
+  require is_queue(rows, purchases, :purchase), is_queue(rows, sales, :sale)
+  require 0 <= next, 0 <= current < sales.size, lines[sales[current]].unmatched > 0
+  require has_passed(rows, lines, purchases, next, rows[sales[current]].product)
+  require has_served(rows, lines, sales, current)
+  claim is_short(rows, sales[current])
+    or (next < purchases.size and is_due(rows[purchases[next]], rows[sales[current]]))
+
+  sale = rows[sales[current]]
+  if next < purchases.size and is_due(rows[purchases[next]], sale) { return }
+
+  all = changes(rows, sale.product, sale.date)
+  matched = matched_changes(rows, lines, sale.product, last_date)
+  sums.smaller_terms(all, matched)
+  prove all[sales[current]] < matched[sales[current]]
+}
+
 // A sale that's still waiting is the first that can't be filled, if all that was bought by its date
 // has gone.
 proof fn first_unfilled_unless_next_has_stock(
@@ -139,6 +166,7 @@ proof fn first_unfilled_unless_next_has_stock(
   sums.smaller_terms(costing.bought(exact(rows), row.product, row.date), both)
 }
 
+// A fair charge is still fair after units from a purchase that could supply the sale.
 proof fn stays_fair(
   rows: [Movement],
   sale: Int,

@@ -140,38 +140,13 @@ spec fn is_sound(rows: [Movement], lines: [Line]) -> Bool {
     and every product: Int { cents_given(rows, lines, product).sum() == 0 }
 }
 
-// A sale that's still waiting is short, if all that was bought by its date has gone.
-proof fn short_unless_next_has_stock(
-  rows: [Movement],
-  lines: [Line],
-  purchases: [Size],
-  next: Int,
-  sales: [Size],
-  current: Int,
-) {
-  require are_lines_of(lines, rows), units_balance(rows, lines)
-  require is_queue(rows, purchases, :purchase), is_queue(rows, sales, :sale)
-  require 0 <= next, 0 <= current < sales.size, lines[sales[current]].unmatched > 0
-  require has_passed(rows, lines, purchases, next, rows[sales[current]].product)
-  require has_served(rows, lines, sales, current)
-  claim is_short(rows, sales[current])
-    or (next < purchases.size and is_due(rows[purchases[next]], rows[sales[current]]))
-
-  sale = rows[sales[current]]
-  if next < purchases.size and is_due(rows[purchases[next]], sale) { return }
-
-  all = changes(rows, sale.product, sale.date)
-  matched = matched_changes(rows, lines, sale.product, last_date)
-  sums.smaller_terms(all, matched)
-  prove all[sales[current]] < matched[sales[current]]
-}
-
 // Whether a purchase is no later than a sale, by product and then by date.
 spec fn is_due(purchase: Movement, sale: Movement) -> Bool {
   purchase.product < sale.product
     or (purchase.product == sale.product and purchase.date <= sale.date)
 }
 
+// The rows as the rule for costs takes them.
 pub spec fn exact(rows: [Movement]) -> [Row] {
   rows.map(row => Row {
     product: row.product,

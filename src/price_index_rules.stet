@@ -96,6 +96,7 @@ pub spec fn restated_cents(cents: Int, series: [Series], from: Int, to: Int) -> 
   nearest(cents * factor_numerator(series, from, to), factor_denominator(series, from, to))
 }
 
+// The one number of which `is_nearest` is true.
 pub spec fn nearest(numerator: Int, denominator: Int) -> Int {
   claim if denominator > 0 { is_nearest(result, numerator, denominator) }
   claim every cents: Int {
@@ -140,6 +141,7 @@ spec fn Series.is_good_at(self, at: Int) -> Bool {
     and @levels[at] == @listed(@months[at])
 }
 
+// Whether a series is well formed, and linked to the one before it.
 spec fn is_good(series: [Series], number: Int) -> Bool {
   one = series.get(number) else return false
   0 < one.months.size == one.levels.size
