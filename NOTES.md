@@ -16,6 +16,8 @@ SPEC.md is silent on these. Each says what the library does until the owner deci
 4. **I can't sell what I don't hold** on the day of the sale.
 5. **A sale uses up my oldest purchases first.**
 6. **A restated amount is right to the nearest cent,** however many series are spliced, since nothing is rounded along the way.
+7. **A sale costs what its own units did,** and my stock is worth what its unsold units did.
+8. **Good books are accepted,** and a refusal names a problem that I really have.
 
 ## Other rules
 - Half a cent is rounded up.
@@ -27,4 +29,4 @@ SPEC.md is silent on these. Each says what the library does until the owner deci
 - An overflow is a restated amount, or one sale's cost, of more than 2^63 - 1 cents. Totals across rows aren't limited.
 - A gap in a series only matters if the closing month, a movement or a link falls in it. But every series has to be well formed and linked, and the closing month has to be listed, even if no movement needs them.
 - A series may list its months in any order, and may repeat a month only with the same level.
-- A call reports one problem. If several products are short, it names the earliest short sale of the one with the lowest number.
+- A call reports one problem. If several products are short, it names the earliest short sale of the one with the lowest number. If that day has several sales, it's the first row that can't be filled.

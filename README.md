@@ -59,19 +59,33 @@ Each output column has a row for each movement, in cents of the closing month:
 
 ## What's proved
 These hold for every input to `restate` in [restate.stet](restate.stet), which is the function that Go calls.
+
+**The figures**
 - For each product, the restated cost of goods sold plus the remaining stock equals the restated purchases, to the cent.
-- A refused call leaves all three columns untouched. No call panics, unless memory runs out.
-- A call only succeeds if the closing month and every movement's month are listed by the series in force then. A month that's reported as missing isn't listed by it.
-- A purchase's restated cost, and a sale's cost plus its margin, are the exact spliced value to the nearest cent.
-- A call only succeeds if no product's stock ends any day below zero. If a sale is reported as not held, its product's stock does end that day below zero.
+- A purchase's restated cost, and a sale's cost plus its margin, are the exact spliced value to the nearest cent. [price_index_rules.stet](src/price_index_rules.stet) says what splicing means.
+- Each sale costs what its own units did, where a product's nth unit sold is its nth unit bought. What's left of a purchase is its unsold units' share of its cost, to the nearest cent, and a sale is charged the fall in that value. [costing.stet](src/costing.stet) gives the rule, which fixes every sale's cost and margin, and every stock value.
 - No value is taken from a purchase while an older one of that product has any left.
+- A sale's cost per unit is no less than that of the cheapest purchase of its product up to that day, rounded down to a cent, and no more than that of the most expensive, rounded up.
 - No cost is negative, and what's left of a purchase is worth between nothing and what it cost.
 
-The proofs rely on Stet's own libraries, such as its big integers and its sort.
+**Refusals**
+- A refused call leaves all three columns untouched.
+- A call succeeds if and only if it has none of these problems: columns of different lengths; a bad closing month, date, quantity or amount; a movement after closing; a malformed or unlinked series; a missing month; a short sale; or an overflow. A refusal names a problem that's really there, at the row, series or month that it gives. [books.stet](src/books.stet) leads to each one's definition.
+- A month is missing if it's the closing month or a movement's, and the series in force then doesn't list it. So no month is guessed.
+- An overflow is a restated amount, or one sale's cost, of more than 2^63 - 1 cents.
+- A call only succeeds if no product's stock ends any day below zero. If a sale is reported as not held, its product's stock does end that day below zero, and it's the first sale that can't be filled, of the lowest-numbered product that has one.
+
+Every call ends, and none panics, unless memory runs out.
+
+### Where the proofs stop
+- They rely on Stet's own libraries, such as its big integers, its calendar and its sort. Some of that code is assumed to work as its authors say.
+- They say nothing of time or memory, of the Go wrapper, or of an error's wording.
+- If books have problems of several kinds, they don't say which is reported.
 
 ## What's only tested
-- How a product's cost is divided among its sales and its stock. All three columns are compared with a model that moves one unit at a time, on 3,000 random sets of books.
-- That malformed dates and series are refused, that an overflow is only reported for a figure that doesn't fit, and that good books are accepted.
-- The Go wrapper: its errors, calls from several goroutines, a million movements checked against Go's exact fractions, and a chain of 1,200 series.
+- That the proved rules are the ones that were meant. All three columns are compared with a model that moves one unit at a time, on 6,000 random sets of books. Half of them have dates from the years 1000 to 9999, and quantities and amounts up to the limit.
+- The built library, called from Go. All three columns are compared with a model in Go's big integers, on a million movements and on 20,000 small sets of books with numbers of any size. One test has a chain of 1,200 series.
+- The Go wrapper: each error's fields and wording, and calls from several goroutines.
 
-Each call checks at run time that no output column shares memory with another column.
+## What's checked at run time
+Each call checks that no output column shares memory with another column or a series, and that each kind is `Purchase` or `Sale`. The proofs take both for granted.
