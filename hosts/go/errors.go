@@ -41,6 +41,8 @@ type Error struct {
 
 func (e *Error) Error() string { return "restate: " + e.message }
 
+func outOfMemory() *Error { return &Error{Reason: Stopped, message: "out of memory"} }
+
 func stopped() *Error {
 	return &Error{Reason: Stopped, message: "the call was stopped: " + C.GoString(C.restate_stopped())}
 }

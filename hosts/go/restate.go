@@ -76,7 +76,7 @@ func Restate(movements Movements, series []Series, closing int64, out Columns) e
 	// The library keeps pointers to its heap, so that has to be in C's memory.
 	heap := (*C.restate_Heap)(C.calloc(1, C.sizeof_restate_Heap))
 	if heap == nil {
-		return &Error{Reason: Stopped, message: "out of memory"}
+		return outOfMemory()
 	}
 	defer C.free(unsafe.Pointer(heap))
 	defer C.restate_free_heap(heap)
@@ -85,7 +85,15 @@ func Restate(movements Movements, series []Series, closing int64, out Columns) e
 	var pins runtime.Pinner
 	defer pins.Unpin()
 
-	cMovements := C.restate_Movements{
+	// This is in C's memory so that cgo doesn't look through it. It would panic at a column that's
+	// an array in a struct, if any other field of that struct held a pointer.
+	cMovements := (*C.restate_Movements)(C.calloc(1, C.sizeof_restate_Movements))
+	if cMovements == nil {
+		return outOfMemory()
+	}
+	defer C.free(unsafe.Pointer(cMovements))
+
+	*cMovements = C.restate_Movements{
 		products:   numbers(&pins, movements.Products),
 		dates:      numbers(&pins, movements.Dates),
 		kinds:      C.restate_KindSlice{(*C.restate_Kind)(pin(&pins, movements.Kinds)), size(movements.Kinds)},
@@ -99,7 +107,7 @@ func Restate(movements Movements, series []Series, closing int64, out Columns) e
 
 	var result C.restate_NothingOrProblem
 	status := C.restate_try_restate(
-		heap, &cMovements, C.restate_SeriesSlice{pin(&pins, cSeries), size(cSeries)}, C.int64_t(closing),
+		heap, cMovements, C.restate_SeriesSlice{pin(&pins, cSeries), size(cSeries)}, C.int64_t(closing),
 		cents(&pins, out.RestatedCosts), cents(&pins, out.RealMargins), cents(&pins, out.StockValues),
 		&result)
 	if status != C.restate_RETURNED {
