@@ -17,6 +17,7 @@ go mod init job
 go mod edit -require restate@v0.0.0 -replace "restate=$library"
 go test -count=1 .
 
-# The job may vendor what it depends on.
+# The job may vendor what it depends on, and then needs all that was built.
 go mod vendor
+diff -r "$library/lib" vendor/restate/lib
 go test -count=1 -mod=vendor .
