@@ -8,16 +8,17 @@ package restate
 import "C"
 
 import (
-	_ "embed"
+	"embed"
 	"fmt"
 	"runtime"
 	"unsafe"
 )
 
-// Go's cache doesn't look at an archive in LDFLAGS. Embedding it makes Go notice each new build.
+// Go only knows of the files in lib/ if they're embedded. This makes its cache notice each new build,
+// and `go mod vendor` copy them. The linker leaves the unused copy out of the program.
 //
-//go:embed lib/librestate.a
-var _ string
+//go:embed lib
+var _ embed.FS
 
 // Kind says whether a movement brings goods in or takes them out.
 type Kind uint8
