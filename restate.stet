@@ -65,6 +65,21 @@ export fn restate(
     }
   }
 
+  // A change of base isn't inflation. If one series covers the time from a movement to closing, the
+  // amount follows its own two levels. This doesn't use the rule for links, so it would catch a
+  // mistake there.
+  claim if succeeds {
+    every row, amount in movements.amounts {
+      price_index.follows_own_series(
+        restated_costs[row].units + real_margins[row].units,
+        amount.units,
+        series,
+        movements.dates[row] / 100,
+        closing,
+      )
+    }
+  }
+
   claim if succeeds {
     every row, kind in movements.kinds {
       if kind is :purchase { real_margins[row] == 0 } else { stock_values[row] == 0 }
@@ -195,6 +210,9 @@ spec fn is_in_closing_money(
   row == Movement { ..original, amount: row.amount }
     and has_month(series, month)
     and is_restated(row.amount.units, original.amount.units, series, month, closing)
+    and price_index.follows_own_series(
+      row.amount.units, original.amount.units, series, month, closing,
+    )
     and row.amount.units == restated_cents(original.amount.units, series, month, closing)
 }
 
@@ -237,7 +255,9 @@ fn in_closing_money(take rows: List<Movement>, series: [Series], closing: Month)
 
     month = month_of(row.date)
     if not factors.has(month) { factors[month] = closing_level.over(index.level(month)) }
+    spec cents = row.amount.units
     row.amount = factors[month].of(row.amount) else fail :overflow(at)
+    proof price_index.links_cancel(row.amount.units, cents, series, month, closing)
   }
 
   rows

@@ -91,6 +91,49 @@ pub spec fn is_restated(restated: Int, cents: Int, series: [Series], from: Int, 
   )
 }
 
+// Whether `restated` is what the series in force in month `from` says by itself, if `to` is one of
+// its own months or the link where the next takes over.
+pub spec fn follows_own_series(
+  restated: Int,
+  cents: Int,
+  series: [Series],
+  from: Int,
+  to: Int,
+) -> Bool {
+  opaque
+  at = in_force(series, from)
+  own = series.get(at) else return false
+  last = in_force(series, to)
+  is_covered = last == at or (last == at + 1 and to == series[last].start())
+  not is_covered or is_nearest(restated, cents * own.listed(to), own.listed(from))
+}
+
+// The links before a series multiply both of its levels alike, so they don't change their ratio.
+pub proof fn links_cancel(restated: Int, cents: Int, series: [Series], from: Int, to: Int) {
+  require is_restated(restated, cents, series, from, to), has_month(series, from)
+  require every problem: Problem { not has_problem(series, problem) }
+  claim follows_own_series(restated, cents, series, from, to)
+
+  at = in_force(series, from)
+  last = in_force(series, to)
+  own = series[at]
+  position = own.months.find(from) else 0
+  prove not has_problem(series, :bad_series(at))
+  prove not has_problem(series, :bad_index_level(Entry { series: at, position }))
+  prove own.listed(from) > 0
+  if last == at or (last == at + 1 and to == series[last].start()) {
+    links = older_links(series, at) * newer_links(series, last)
+    prove factor_numerator(series, from, to) == links * own.listed(to)
+    prove factor_denominator(series, from, to) == links * own.listed(from)
+    factor_cancels(restated, cents, links, own.listed(to), own.listed(from))
+  }
+}
+
+proof fn factor_cancels(restated: Int, cents: Int, factor: Int, top: Int, bottom: Int) {
+  require bottom > 0, is_nearest(restated, cents * (factor * top), factor * bottom)
+  claim is_nearest(restated, cents * top, bottom)
+}
+
 // The one number of which `is_restated` is true, however large it is.
 pub spec fn restated_cents(cents: Int, series: [Series], from: Int, to: Int) -> Int {
   nearest(cents * factor_numerator(series, from, to), factor_denominator(series, from, to))
