@@ -169,6 +169,24 @@ export fn restate(
       and row.date == movements.dates[at]
   }
 
+  prove every at, row in rows {
+    price_index.follows_own_series(
+      row.amount.units,
+      movements.amounts[at].units,
+      series,
+      movements.dates[at] / 100,
+      closing,
+    )
+  } by {
+    price_index.links_cancel(
+      row.amount.units,
+      movements.amounts[at].units,
+      series,
+      movements.dates[at] / 100,
+      closing,
+    )
+  }
+
   lines = fifo.match_sales(rows)
 
   // Nothing can fail from here on.
@@ -210,9 +228,6 @@ spec fn is_in_closing_money(
   row == Movement { ..original, amount: row.amount }
     and has_month(series, month)
     and is_restated(row.amount.units, original.amount.units, series, month, closing)
-    and price_index.follows_own_series(
-      row.amount.units, original.amount.units, series, month, closing,
-    )
     and row.amount.units == restated_cents(original.amount.units, series, month, closing)
 }
 
@@ -225,6 +240,7 @@ fn in_closing_money(take rows: List<Movement>, series: [Series], closing: Month)
       and every at, row in result { is_in_closing_money(row, (old rows)[at], series, closing) }
   }
 
+  claim if succeeds { price_index.are_good(series) }
   claim if succeeds {
     every problem: Problem { not price_index.has_problem(series, problem) }
   }
@@ -255,9 +271,14 @@ fn in_closing_money(take rows: List<Movement>, series: [Series], closing: Month)
 
     month = month_of(row.date)
     if not factors.has(month) { factors[month] = closing_level.over(index.level(month)) }
-    spec cents = row.amount.units
+    proof price_index.restated_is_too_large(
+      factors[month],
+      row.amount.units,
+      series,
+      month,
+      closing,
+    )
     row.amount = factors[month].of(row.amount) else fail :overflow(at)
-    proof price_index.links_cancel(row.amount.units, cents, series, month, closing)
   }
 
   rows

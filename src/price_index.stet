@@ -28,7 +28,7 @@ pub type PriceIndex { pub readonly series: [Series], segments: List<Segment> }
   claim every number, segment in @segments { segment.is_from(@series, number) }
 
 pub fn splice(series: [Series]) -> PriceIndex fails Problem {
-  claim if succeeds { identical(result.series, series) }
+  claim if succeeds { identical(result.series, series) and are_good(series) }
   claim if fails problem { has_problem(series, problem) }
   claim if succeeds {
     every problem: Problem { not has_problem(series, problem) }

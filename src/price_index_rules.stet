@@ -111,15 +111,13 @@ pub spec fn follows_own_series(
 // The links before a series multiply both of its levels alike, so they don't change their ratio.
 pub proof fn links_cancel(restated: Int, cents: Int, series: [Series], from: Int, to: Int) {
   require is_restated(restated, cents, series, from, to), has_month(series, from)
-  require every problem: Problem { not has_problem(series, problem) }
+  require are_good(series)
   claim follows_own_series(restated, cents, series, from, to)
 
   at = in_force(series, from)
   last = in_force(series, to)
   own = series[at]
-  position = own.months.find(from) else 0
-  prove not has_problem(series, :bad_series(at))
-  prove not has_problem(series, :bad_index_level(Entry { series: at, position }))
+  prove is_good(series, at)
   prove own.listed(from) > 0
   if last == at or (last == at + 1 and to == series[last].start()) {
     links = older_links(series, at) * newer_links(series, last)
@@ -137,6 +135,21 @@ proof fn factor_cancels(restated: Int, cents: Int, factor: Int, top: Int, bottom
 // The one number of which `is_restated` is true, however large it is.
 pub spec fn restated_cents(cents: Int, series: [Series], from: Int, to: Int) -> Int {
   nearest(cents * factor_numerator(series, from, to), factor_denominator(series, from, to))
+}
+
+// An amount that overflows by a month's factor overflows by the rule.
+pub proof fn restated_is_too_large(
+  factor: Ratio,
+  cents: Int,
+  series: [Series],
+  from: Int,
+  to: Int,
+) {
+  require is_factor(factor, series, from, to)
+  claim if 2 * cents * factor.numerator.value()
+      >= (2 * Int.max_value() + 1) * factor.denominator.value() {
+    restated_cents(cents, series, from, to) >= 1 << 63
+  }
 }
 
 // The one number of which `is_nearest` is true.
@@ -190,4 +203,8 @@ spec fn is_good(series: [Series], number: Int) -> Bool {
   0 < one.months.size == one.levels.size
     and (number == 0 or series[number - 1].months.has(one.start()))
     and every at in 0..one.months.size { one.is_good_at(at) }
+}
+
+pub spec fn are_good(series: [Series]) -> Bool {
+  every number in 0..series.size { is_good(series, number) }
 }
