@@ -118,7 +118,6 @@ pub proof fn links_cancel(restated: Int, cents: Int, series: [Series], from: Int
   last = in_force(series, to)
   own = series[at]
   prove is_good(series, at)
-  prove own.listed(from) > 0
   if last == at or (last == at + 1 and to == series[last].start()) {
     links = older_links(series, at) * newer_links(series, last)
     prove factor_numerator(series, from, to) == links * own.listed(to)
