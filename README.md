@@ -84,7 +84,7 @@ Every call ends, and none panics, unless memory runs out.
 - If books have problems of several kinds, they don't say which is reported.
 
 ## What's only tested
-- That the proved rules are the ones that were meant. All three columns are compared with a model that moves one unit at a time, on 6,000 random sets of books. Half of them have dates from the years 1000 to 9999, and quantities and amounts up to the limit.
+- That the proved rules are the ones that were meant. All three columns are compared with a model that moves one unit at a time, on 6,000 random sets of books, and on more with `stet test --for 5m`. Half of them have dates from the years 1000 to 9999, and quantities and amounts up to the limit.
 - The built library, called from Go. All three columns are compared with a model in Go's big integers, on a million movements and on 20,000 small sets of books with numbers of any size. One test has a chain of 1,200 series.
 - The Go wrapper: each error's fields and wording, calls from several goroutines, and each column in each kind of memory, such as a struct's array or a mapping.
 - A job in a module of its own, with and without `go mod vendor`.

@@ -230,3 +230,8 @@ test "the library agrees with the model at the limits of dates, quantities and a
 
   expect filled_to_limit > 100 and amount_overflows > 100 and cost_overflows > 100
 }
+
+// The tests above fix their seeds in order to count outcomes. `stet test --for` can vary this one.
+test "the library agrees with the model from any seed" (seed: Int) {
+  for books in [random_books(seed), extreme_books(seed)] { expect actual(books) == modeled(books) }
+}
