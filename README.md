@@ -53,7 +53,7 @@ Each output column has a row for each movement, in cents of the closing month:
 - **Movements** may be in any order, but none may be after the closing month. Pass each product's whole history, or enter its opening stock as purchases with their original dates. For fractions of a unit, count in a smaller one, such as grams.
 - **Each series** takes over at its own first month, which the series before it has to list too. If a new series begins in January on a base of December = 100, add that December. Levels are whole numbers: drop the decimal point, keeping the same number of places throughout a series.
 - **An error** is a `*restate.Error`, whose `Reason` and other fields say which row, series or month is at fault. [errors.go](hosts/go/errors.go) lists them.
-- **Size.** A million movements took about 0.6 s, and ten million about 6 s and under 2 GB, counting the columns.
+- **Size.** A million movements took about 0.6 s, and ten million about 6 s and under 2 GB, counting the columns. Time and memory grow with the square of the number of series or faster, which only shows in the thousands: 4,800 with 19-digit levels took 9 s and 0.6 GB.
 
 [NOTES.md](NOTES.md) has the smaller rules, and the questions that the specification leaves open.
 
@@ -66,7 +66,7 @@ These hold for every input to `restate` in [restate.stet](restate.stet), which i
 - If one series covers the time from a movement to closing, the amount follows just that series' two levels, even when the closing month is the link to the next. So a change of base never shows as inflation.
 - Each sale costs what its own units did, where a product's nth unit sold is its nth unit bought. What's left of a purchase is its unsold units' share of its cost, to the nearest cent, and a sale is charged the fall in that value. [costing.stet](src/costing.stet) gives the rule, which fixes every sale's cost and margin, and every stock value.
 - No value is taken from a purchase while an older one of that product has any left.
-- A sale's cost per unit is no less than that of the cheapest purchase of its product up to that day, rounded down to a cent, and no more than that of the most expensive, rounded up.
+- A sale's cost per unit is no less than the restated one of the cheapest purchase of its product up to that day, rounded down to a cent, and no more than that of the most expensive, rounded up.
 - No cost is negative, and what's left of a purchase is worth between nothing and what it cost.
 
 **Refusals**

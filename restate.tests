@@ -49,6 +49,19 @@ test "a profit in the books can be a real loss" {
   expect columns.stock == [1800.00, 0]
 }
 
+test "each purchase is rounded by itself, so a sale from many can be several cents from exact" {
+  // Each 10.01 is restated to 15.015, and the 1001.00 that they're sold for to 1501.50.
+  rows = List.filled(100, buy(2024_03_01, 1, 10.01)) + [sell(2024_03_02, 100, 1001.00)]
+  columns = filled(rows, [new_base], 2024_05)
+  expect columns.costs[100] == 1502.00 and columns.margins[100] == -0.50
+}
+
+test "of two series that begin in the same month, the one that's passed last is used" {
+  revised = Series { months: [2024_01, 2024_03], levels: [100, 120] }
+  expect filled([buy(2024_01_15, 1, 10.00)], [old_base, revised], 2024_03).costs == [12.00]
+  expect filled([buy(2024_01_15, 1, 10.00)], [revised, old_base], 2024_03).costs == [20.00]
+}
+
 test "no movements make no rows" { expect filled([], [old_base], 2024_01).costs == [] }
 
 // Returns the message for a call whose last row is `last`, which has to leave the columns alone.
