@@ -63,7 +63,7 @@ These hold for every input to `restate` in [restate.stet](restate.stet), which i
 **The figures**
 - For each product, the restated cost of goods sold plus the remaining stock equals the restated purchases, to the cent.
 - A purchase's restated cost, and a sale's cost plus its margin, are the exact spliced value to the nearest cent. [price_index_rules.stet](src/price_index_rules.stet) says what splicing means.
-- If one series covers the time from a movement to closing, the amount follows just that series' two levels, even when the closing month is the link to the next. So a change of base never shows as inflation.
+- An amount follows just the two levels of its own series, if that's still in force at closing, or if the closing month is the link at which the very next one comes into force. So that change of base doesn't show as inflation.
 - Each sale costs what its own units did, where a product's nth unit sold is its nth unit bought. What's left of a purchase is its unsold units' share of its cost, to the nearest cent, and a sale is charged the fall in that value. [costing.stet](src/costing.stet) gives the rule, which fixes every sale's cost and margin, and every stock value.
 - No value is taken from a purchase while an older one of that product has any left.
 - A sale's cost per unit is no less than the restated one of the cheapest purchase of its product up to that day, rounded down to a cent, and no more than that of the most expensive, rounded up.
