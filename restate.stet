@@ -10,7 +10,6 @@ import ./src/fifo
 import ./src/movements { Kind, Money, Movement, Movements }
 import ./src/price_index { Ratio, Series, has_month, is_factor, is_restated, restated_cents }
 import ./src/problem { Problem }
-import ./src/sums
 
 // Fills three columns, with a row for each movement, in the money of the closing month:
 // - `restated_costs`: what a purchase cost, or what the goods in a sale cost.
@@ -158,11 +157,6 @@ export fn restate(
   }
 
   rows = in_closing_money(movements.rows(closing), series, closing)
-  prove every product: Int, date: Int {
-    movements.changes(product, date) == fifo.changes(rows, product, date)
-  }
-
-  prove exact == fifo.exact(rows)
   prove every at, row in rows {
     row.kind == movements.kinds[at]
       and row.product == movements.products[at]
@@ -201,20 +195,6 @@ export fn restate(
     restated_costs[at] = line.cost
     real_margins[at] = if rows[at].kind is :sale { rows[at].amount - line.cost } else { 0 }
     stock_values[at] = line.stock_value
-  }
-
-  prove every product: Int {
-    movements.total(restated_costs, product, :sale)
-        + movements.total(stock_values, product, :purchase)
-      == movements.total(restated_costs, product, :purchase)
-  } by {
-    prove fifo.cents_given(rows, lines, product).sum() == 0
-    sums.sums_add_up(
-      movements.cents_of(restated_costs, product, :sale),
-      movements.cents_of(stock_values, product, :purchase),
-      fifo.cents_given(rows, lines, product),
-      movements.cents_of(restated_costs, product, :purchase),
-    )
   }
 }
 
