@@ -1,4 +1,4 @@
-// Restates purchases and sales in one month's money, to separate real margin from inflation.
+// Restates stock movements in one month's money, to separate real margin from inflation.
 
 // A panic could stop a call between one column and the next.
 must not panic
@@ -12,9 +12,11 @@ import ./src/price_index { Ratio, Series, has_month, is_factor, is_restated, res
 import ./src/problem { Problem }
 
 // Fills three columns, with a row for each movement, in the money of the closing month:
-// - `restated_costs`: what a purchase cost, or what the goods in a sale cost.
-// - `real_margins`: what a sale brought in, less its cost. It's 0 for a purchase.
-// - `stock_values`: the value of what's left of a purchase at closing. It's 0 for a sale.
+// - `restated_costs`: what a purchase cost, or what the goods in a sale cost. For a return, it's
+//   minus the value of the goods.
+// - `real_margins`: what a sale brought in, less its cost, or what a return gained. It's 0 for a
+//   purchase.
+// - `stock_values`: the value of what's left of a purchase at closing. It's 0 for other rows.
 //
 // The series come oldest first. If the call fails, it has written nothing.
 export fn restate(
@@ -115,6 +117,7 @@ export fn restate(
       match row.kind {
         :purchase => stock_values[at].units == costing.stock_value(exact, at)
         :sale => restated_costs[at].units == costing.cost(exact, at, row.quantity)
+        else => true
       }
     }
   }
@@ -181,20 +184,28 @@ export fn restate(
     )
   }
 
-  lines = fifo.match_sales(rows)
+  lines = fifo.match_movements(rows)
 
   // Nothing can fail from here on.
   for at, line in lines {
     invariant every row in 0..at {
       restated_costs[row] == lines[row].cost
         and stock_values[row] == lines[row].stock_value
-        and real_margins[row]
-          == if rows[row].kind is :sale { rows[row].amount - lines[row].cost } else { 0 }
+        and real_margins[row] == margin(rows[row], lines[row].cost)
     }
 
     restated_costs[at] = line.cost
-    real_margins[at] = if rows[at].kind is :sale { rows[at].amount - line.cost } else { 0 }
+    real_margins[at] = margin(rows[at], line.cost)
     stock_values[at] = line.stock_value
+  }
+}
+
+// A return's cost is minus the value of the goods that came back or went back.
+fn margin(row: Movement, cost: Money) -> Money {
+  match row.kind {
+    :purchase => 0
+    :sale => row.amount - cost
+    :customer_return => -cost - row.amount
   }
 }
 

@@ -26,7 +26,7 @@ fn fill(rows: [Row], series: [Series], closing: Month, edit columns: Columns) {
   kinds = rows.map(row => row.kind)
   quantities = rows.map(row => row.quantity)
   amounts = rows.map(row => row.amount)
-  movements = Movements { products, dates, kinds, quantities, amounts }
+  movements = Movements { products, dates, kinds, quantities, amounts, originals: [] }
   restate(movements, series, closing, edit columns.costs, edit columns.margins, edit columns.stock)
 }
 

@@ -1,4 +1,4 @@
-// Checks the caller's columns of purchases and sales, and turns them into rows.
+// Checks the caller's columns of movements, and turns them into rows.
 
 part movements_rules
 
@@ -8,23 +8,45 @@ import ./problem { Problem }
 pub type Money = Decimal(2)
 pub type Amount = Money where it >= 0
 pub type Quantity = Int where it > 0
-pub type Kind = purchase | sale
+pub type Kind = purchase | sale | customer_return
 
-// Purchases and sales, with one row for each, in any order.
+// Purchases, sales and returns, with one row for each, in any order.
 pub data Movements {
   products: [Int],
   dates: [Date],
   kinds: [Kind],
   // In any unit, so long as all of a product's rows use the same one.
   quantities: [Int],
-  // What was paid or received for the whole row, in the money of its own month.
+  // What was paid, received or refunded for the whole row, in the money of its own month.
   amounts: [Money],
+  // For a return, the row that it reverses, counted from 0. Other rows ignore it, and books without
+  // returns may leave it empty.
+  originals: [Int],
 }
 
 // One row that has been checked.
-pub data Movement { product: Int, date: Date, kind: Kind, quantity: Quantity, amount: Amount }
+pub data Movement {
+  product: Int,
+  date: Date,
+  kind: Kind,
+  quantity: Int,
+  amount: Amount,
+  // It's 0 unless the row is a return.
+  original: Size = 0,
+} where quantity >= least_quantity(kind)
 
-// Whether every column has `size` rows.
+// A credit note that only lowers the price is a customer return of no units.
+fn least_quantity(kind: Kind) -> Int {
+  if kind is :customer_return { 0 } else { 1 }
+}
+
+// The kind of row that a return reverses.
+pub table reversed_by(kind: Kind) -> Kind? {
+  :customer_return   => :sale
+  :purchase or :sale => none
+}
+
+// Whether every column has `size` rows, apart from originals that were left out.
 pub fn Movements.has_size(self, size: Size) -> Bool {
   claim result == every one in @sizes() { one == size }
 
@@ -33,6 +55,7 @@ pub fn Movements.has_size(self, size: Size) -> Bool {
     and @kinds.size == size
     and @quantities.size == size
     and @amounts.size == size
+    and (@originals.size == size or @originals.is_empty())
 }
 
 // Returns the rows, or fails at the first that can't be part of the books at `closing`.
@@ -50,10 +73,28 @@ pub fn Movements.rows(self, closing: Month) -> List<Movement> fails Problem {
   for row, date in @dates {
     if not is_date(date) { fail :bad_date(row) }
     if month_of(date) > closing { fail :after_closing(row) }
-    quantity = Quantity.of(@quantities[row]) else fail :bad_quantity(row)
+    kind = @kinds[row]
+    quantity = @quantities[row]
+    if quantity < least_quantity(kind) { fail :bad_quantity(row) }
     amount = Amount.of(@amounts[row]) else fail :negative_amount(row)
-    rows.push(Movement { product: @products[row], date, kind: @kinds[row], quantity, amount })
+    rows.push(Movement { product: @products[row], date, kind, quantity, amount })
+  }
+
+  // This comes second, so that a return isn't blamed for a bad date in its original.
+  for at, edit row in rows {
+    if reversed_by(row.kind) is none { continue }
+    row.original = @original_of(at) else fail :bad_original(at)
   }
 
   rows
+}
+
+// Returns the row that a return names, if it can reverse that one.
+fn Movements.original_of(self, row: Size) -> Size? {
+  original = try Size.of(try @originals.get(row))
+  can_reverse = original < @kinds.size
+    and @kinds[original] == reversed_by(@kinds[row])
+    and @products[original] == @products[row]
+    and @dates[original] <= @dates[row]
+  if can_reverse { original } else { none }
 }

@@ -3,8 +3,8 @@ fn second_row(date: Date, quantity: Int, amount: Money) -> Movement {
   dates = [2024_01_10, date]
   quantities = [5, quantity]
   amounts: [Money; 2] = [10.00, amount]
-  movements = Movements { products: [7, 8], dates, kinds: [:purchase, :sale], quantities, amounts }
-  movements.rows(2024_03)[1]
+  kinds: [Kind; 2] = [:purchase, :sale]
+  Movements { products: [7, 8], dates, kinds, quantities, amounts, originals: [] }.rows(2024_03)[1]
 }
 
 test "a row has its columns' values" {
@@ -29,13 +29,20 @@ test "any one column that's short is refused" {
   kinds = List.filled(sizes[2], Kind.purchase)
   quantities = List.filled(sizes[3], 1)
   amounts = List.filled(sizes[4], Money(1))
-  expect Movements { products, dates, kinds, quantities, amounts }.rows(
-    2024_03
-  ) fails :uneven_columns
+  movements = Movements { products, dates, kinds, quantities, amounts, originals: [] }
+  expect movements.rows(2024_03) fails :uneven_columns
 }
 
 test "the closing month has to be a month" {
-  nothing = Movements { products: [], dates: [], kinds: [], quantities: [], amounts: [] }
+  nothing = Movements {
+    products: [],
+    dates: [],
+    kinds: [],
+    quantities: [],
+    amounts: [],
+    originals: [],
+  }
+
   expect nothing.rows(2024_03) == []
   expect nothing.rows(2024_03_31) fails :bad_closing_month
 }

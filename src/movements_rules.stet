@@ -3,7 +3,8 @@
 part of movements
 
 pub spec fn Movements.sizes(self) -> [Int] {
-  [@products.size, @dates.size, @kinds.size, @quantities.size, @amounts.size]
+  originals = if @originals.size == 0 { @dates.size } else { @originals.size }
+  [@products.size, @dates.size, @kinds.size, @quantities.size, @amounts.size, originals]
 }
 
 // Whether a problem is one of the columns' own or the closing month's, and they really have it.

@@ -46,6 +46,29 @@ pub fn Pile.take_oldest(edit self, rows: [Movement], most: i128, until: Age) -> 
   taken
 }
 
+// Moves the newest `units` of what was taken from a stock back into it, each to its old place.
+pub fn Pile.put_back(edit self, rows: [Movement], edit taken: Pile, units: i128) {
+  newest = taken.next_age() else return
+
+  // Lift off whatever belongs above them, and then stack both piles, newest first.
+  var lifted = @take_oldest(rows, @units, newest + 1)
+  kept = taken.units - units
+  while taken.units > kept {
+    age = taken.next_age() else panic("no more is put back than was taken")
+    if lifted.next_age() is some(lifted_age) and lifted_age > age {
+      @push(lifted.pop())
+    } else if lifted.next_age() == age {
+      held = lifted.pop()
+      back = taken.pop_at_most(rows, taken.units - kept)
+      @push(Lot.new(rows, held.purchase, held.units + back.units))
+    } else {
+      @push(taken.pop_at_most(rows, taken.units - kept))
+    }
+  }
+
+  while lifted.units > 0 { @push(lifted.pop()) }
+}
+
 // Takes the lot that's on top.
 pub fn Pile.pop_lot(edit self) -> Lot? {
   if @lots.is_empty() { return none }

@@ -24,6 +24,8 @@ pub type Problem =
   | missing_month(Month)
   | not_held(Size)
   | overflow(Size)
+  | bad_original(Size)
+  | too_many_returned(Size)
 
 Problem is Shown {
   fn text(self) -> Text {
@@ -43,6 +45,8 @@ Problem is Shown {
       :missing_month(month) => "the price index has no level for {month_text(month)}"
       :not_held(row) => "row {row}: the sale is for more than is in stock on its date"
       :overflow(row) => "row {row}: a restated amount doesn't fit in 64 bits"
+      :bad_original(row) => "row {row}: the original isn't a row that this return can reverse"
+      :too_many_returned(row) => "row {row}: the units returned come to more than the original's"
     }
   }
 }

@@ -101,7 +101,7 @@ fn actual(books: Books) -> Outcome {
   kinds = rows.map(row => row.kind)
   quantities = rows.map(row => row.quantity * books.pack_size)
   amounts = rows.map(row => Money.units(row.cents))
-  movements = Movements { products, dates, kinds, quantities, amounts }
+  movements = Movements { products, dates, kinds, quantities, amounts, originals: [] }
 
   listed = books.series.map(one => one.map((month, _) => books.calendar[month - 1]))
   levels = books.series.map(one => one.values())

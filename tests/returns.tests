@@ -1,0 +1,165 @@
+// Books with returns, worked out by hand. They close in May 2024.
+
+import /restate { describe, restate }
+import /src/movements { Kind, Money, Movements }
+import /src/price_index { Series }
+
+data Row { product: Int = 1, date: Int, kind: Kind, quantity: Int, amount: Money, original: Int }
+
+data Columns { costs: List<Money>, margins: List<Money>, stock: List<Money> }
+
+// Only a return should look at its original.
+fn buy(date: Int, quantity: Int, amount: Money) -> Row {
+  Row { date, kind: :purchase, quantity, amount, original: -9 }
+}
+
+fn sell(date: Int, quantity: Int, amount: Money) -> Row {
+  Row { date, kind: :sale, quantity, amount, original: 99 }
+}
+
+fn take_back(date: Int, quantity: Int, amount: Money, of: Int) -> Row {
+  Row { date, kind: :customer_return, quantity, amount, original: of }
+}
+
+const index = Series {
+  months: [2024_01, 2024_02, 2024_03, 2024_04, 2024_05],
+  levels: [100, 125, 160, 200, 250],
+}
+
+// If the call is refused, it has to leave the columns alone.
+fn filled_from(rows: [Row], originals: [Int], series: Series) -> Columns {
+  products = rows.map(row => row.product)
+  dates = rows.map(row => row.date)
+  kinds = rows.map(row => row.kind)
+  quantities = rows.map(row => row.quantity)
+  amounts = rows.map(row => row.amount)
+  movements = Movements { products, dates, kinds, quantities, amounts, originals }
+
+  stale = List.filled(rows.size, Money(-77))
+  var costs = copy stale, margins = copy stale, stock = copy stale
+  restate(movements, [series], 2024_05, edit costs, edit margins, edit stock) catch problem {
+    expect costs == stale and margins == stale and stock == stale
+    fail problem
+  }
+
+  Columns { costs, margins, stock }
+}
+
+fn filled(rows: [Row]) -> Columns { filled_from(rows, rows.map(row => row.original), index) }
+
+fn base() -> List<Row> {
+  [buy(2024_01_10, 10, 1000), buy(2024_02_10, 10, 1500), sell(2024_03_10, 12, 2400)]
+}
+
+fn three_back() -> List<Row> { base() + [take_back(2024_04_10, 3, 600, of: 2)] }
+
+const most = Money.units(Int.max_value())
+
+test "books without returns may give originals or leave them out" {
+  expected = Columns { costs: [2500, 3000, 3100], margins: [0, 0, 650], stock: [0, 2400, 0] }
+  expect filled(base()) == expected and filled_from(base(), [], index) == expected
+}
+
+test "originals that are neither empty nor as long as the rest are uneven" {
+  originals = List.filled(each(1, 2, 5), 2)
+  expect filled_from(each(base(), three_back(), []), originals, index) fails :uneven_columns
+}
+
+test "a customer return goes back into its sale's purchases, the last taken first" {
+  columns = filled(three_back())
+  expect columns.costs == [2500, 3000, 3100, -850]
+  expect columns.margins == [0, 0, 650, 100]
+  expect columns.stock == [250, 3000, 0, 0]
+}
+
+test "returned units keep their age, and the next return goes on from where that one stopped" {
+  columns = filled(three_back() + [sell(2024_05_10, 2, 700), take_back(2024_05_20, 1, 200, of: 2)])
+  expect columns.costs == [2500, 3000, 3100, -850, 550, -250]
+  expect columns.margins == [0, 0, 650, 100, 150, 50]
+  expect columns.stock == [250, 2700, 0, 0, 0, 0]
+}
+
+test "a credit note only lowers the margin" {
+  columns = filled(base() + [take_back(2024_04_10, 0, 80, of: 2)])
+  expect columns.costs == [2500, 3000, 3100, 0]
+  expect columns.margins == [0, 0, 650, -100]
+  expect columns.stock == [0, 2400, 0, 0]
+}
+
+test "a credit note may follow a full return, and refund more than was paid" {
+  rows = base() + [take_back(2024_04_10, 12, 2400, of: 2), take_back(2024_05_10, 0, 9000, of: 2)]
+  expect filled(rows).margins == [0, 0, 650, 100, -9000]
+}
+
+test "a return may differ by a cent from what its sale was charged" {
+  sales = [buy(2024_05_02, 3, 1.00), sell(2024_05_03, 1, 0.50), sell(2024_05_04, 1, 0.50)]
+  columns = filled(sales + [take_back(2024_05_05, 1, 0.50, of: 1)])
+  expect columns.costs == [1.00, 0.33, 0.34, -0.34]
+  expect columns.margins == [0, 0.17, 0.16, -0.16]
+  expect columns.stock == [0.67, 0, 0, 0]
+}
+
+test "a sale's return of the same day comes too late to fill it, and in time for the next" {
+  rows = [
+    buy(2024_05_01, 2, 2),
+    sell(2024_05_02, 2, 0),
+    sell(2024_05_02, 1, 0),
+    take_back(2024_05_02, 1, 0, of: 1),
+  ]
+  expect filled(rows).costs == [2, 2, 1, -1]
+  expect filled(rows[..3] + [take_back(2024_05_02, 1, 0, of: 2)]) fails :not_held(2)
+}
+
+test "a customer can return all of a sale, and no more" {
+  expect filled(three_back() + [take_back(2024_05_10, 10, 0, of: 2)]) fails :too_many_returned(4)
+  columns = filled(three_back() + [take_back(2024_05_10, 9, 0, of: 2)])
+  expect columns.costs[4] == -2250 and columns.stock == [2500, 3000, 0, 0, 0]
+
+  // It's the first in turn to go over that's named, and not the first by row.
+  expect filled(three_back() + [take_back(2024_03_10, 10, 0, of: 2)]) fails :too_many_returned(3)
+  huge = take_back(2024_05_10, Int.max_value(), 0, of: 2)
+  expect filled(three_back() + [huge, huge]) fails :too_many_returned(4)
+}
+
+test "a customer return has to name a sale of its product that isn't later" {
+  good = three_back()[3]
+  bad = each(
+    Row { ..good, original: each(1, 3, 4, -1, Int.min_value(), Int.max_value()) },
+    Row { ..good, date: 2024_03_09 },
+    Row { ..good, product: 2 },
+  )
+  expect filled(base() + [bad]) fails :bad_original(3)
+  expect filled_from(three_back(), [], index) fails :bad_original(3)
+}
+
+test "a bad date is blamed on its own row, and not on a return that names it" {
+  expect filled([take_back(2024_04_10, 1, 0, of: 1), sell(2024_13_01, 1, 0)]) fails :bad_date(1)
+}
+
+test "a customer return is refused for what any row would be" {
+  expect filled(base() + [take_back(2024_04_10, -1, 0, of: 2)]) fails :bad_quantity(3)
+  expect filled(base() + [take_back(2024_04_10, 1, -0.01, of: 2)]) fails :negative_amount(3)
+  expect filled(base() + [take_back(2024_04_31, 1, 0, of: 2)]) fails :bad_date(3)
+  expect filled(base() + [take_back(2024_06_01, 1, 0, of: 2)]) fails :after_closing(3)
+  expect filled(base() + [take_back(2024_04_10, 3, most, of: 2)]) fails :overflow(3)
+
+  no_april = Series { months: [2024_01, 2024_02, 2024_03, 2024_05], levels: [100, 125, 160, 250] }
+  expect filled_from(three_back(), [0, 0, 0, 2], no_april) fails :missing_month(2024_04)
+}
+
+test "a customer return overflows if it brings back a cent more than the largest sale took" {
+  // Of the three units that cost a cent in all, only the second is charged for.
+  purchases = [buy(2024_05_01, 1, most), buy(2024_05_01, 3, 0.01)]
+  back = take_back(2024_05_04, 2, 0, of: 2)
+  expect filled(purchases + [sell(2024_05_02, 2, 0), back]).costs[3] == -most
+  expect filled(purchases + [sell(2024_05_02, 2, 0), back, sell(2024_05_03, 1, 0)]) fails :overflow(
+    3
+  )
+}
+
+test "the reasons for refusing a return name its row" {
+  expect describe(:bad_original(3))
+    == "row 3: the original isn't a row that this return can reverse"
+  expect describe(:too_many_returned(4))
+    == "row 4: the units returned come to more than the original's"
+}
