@@ -206,6 +206,7 @@ fn margin(row: Movement, cost: Money) -> Money {
     :purchase => 0
     :sale => row.amount - cost
     :customer_return => -cost - row.amount
+    :supplier_return => row.amount + cost
   }
 }
 

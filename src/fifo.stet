@@ -44,6 +44,7 @@ fn place_in_day(rows: [Movement], at: Size) -> Int {
     :customer_return if rows[row.original].date < row.date => -1
     :sale => 2 * at
     :customer_return => 2 * row.original + 1
+    :supplier_return => 2 * rows.size
   }
 }
 
@@ -74,6 +75,10 @@ fn match_product(rows: [Movement], turns: [Size], edit lines: [Line]) fails Prob
         if sold.has(at) { sold[at] = taken }
       }
       :customer_return => stock.put_back(rows, edit sold[row.original], row.quantity)
+      :supplier_return => {
+        own = stock.take_purchase(rows, row.original, row.quantity)
+        _ = stock.take_oldest(rows, row.quantity - own, end_of(row.date))
+      }
     }
 
     // A row is charged the change in the stock's value, so no cent is lost.

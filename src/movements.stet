@@ -8,7 +8,7 @@ import ./problem { Problem }
 pub type Money = Decimal(2)
 pub type Amount = Money where it >= 0
 pub type Quantity = Int where it > 0
-pub type Kind = purchase | sale | customer_return
+pub type Kind = purchase | sale | customer_return | supplier_return
 
 // Purchases, sales and returns, with one row for each, in any order.
 pub data Movements {
@@ -43,6 +43,7 @@ fn least_quantity(kind: Kind) -> Int {
 // The kind of row that a return reverses.
 pub table reversed_by(kind: Kind) -> Kind? {
   :customer_return   => :sale
+  :supplier_return   => :purchase
   :purchase or :sale => none
 }
 

@@ -46,6 +46,15 @@ pub fn Pile.take_oldest(edit self, rows: [Movement], most: i128, until: Age) -> 
   taken
 }
 
+// Takes what a stock has left of one purchase, up to `most` units, and returns how many that was.
+pub fn Pile.take_purchase(edit self, rows: [Movement], purchase: Size, most: i128) -> i128 {
+  age = age_of(rows[purchase].date, purchase)
+  lifted = @take_oldest(rows, @units, age)
+  own = @take_oldest(rows, most, age + 1)
+  @restack(lifted)
+  own.units
+}
+
 // Moves the newest `units` of what was taken from a stock back into it, each to its old place.
 pub fn Pile.put_back(edit self, rows: [Movement], edit taken: Pile, units: i128) {
   newest = taken.next_age() else return
@@ -66,6 +75,11 @@ pub fn Pile.put_back(edit self, rows: [Movement], edit taken: Pile, units: i128)
     }
   }
 
+  @restack(lifted)
+}
+
+// Puts all that was lifted off a stock back on top of it.
+fn Pile.restack(edit self, take lifted: Pile) {
   while lifted.units > 0 { @push(lifted.pop()) }
 }
 

@@ -21,6 +21,10 @@ fn take_back(date: Int, quantity: Int, amount: Money, of: Int) -> Row {
   Row { date, kind: :customer_return, quantity, amount, original: of }
 }
 
+fn send_back(date: Int, quantity: Int, amount: Money, of: Int) -> Row {
+  Row { date, kind: :supplier_return, quantity, amount, original: of }
+}
+
 const index = Series {
   months: [2024_01, 2024_02, 2024_03, 2024_04, 2024_05],
   levels: [100, 125, 160, 200, 250],
@@ -155,6 +159,67 @@ test "a customer return overflows if it brings back a cent more than the largest
   expect filled(purchases + [sell(2024_05_02, 2, 0), back, sell(2024_05_03, 1, 0)]) fails :overflow(
     3
   )
+}
+
+test "a supplier return takes its own purchase first, and any more from the oldest" {
+  rows = base()[..2] + [sell(2024_03_10, 7, 1400)]
+  columns = filled(rows + [send_back(2024_05_10, 4, 600, of: 1)])
+  expect columns.costs == [2500, 3000, 1750, -1200]
+  expect columns.margins == [0, 0, 437.50, -600]
+  expect columns.stock == [750, 1800, 0, 0]
+
+  more = filled(rows + [send_back(2024_05_10, 4, 400, of: 0)])
+  expect more.costs[3] == -1050 and more.margins[3] == -650 and more.stock == [0, 2700, 0, 0]
+}
+
+test "one day's rows count in their own order" {
+  columns = filled([
+    send_back(2024_05_11, 2, 200, of: 4),
+    take_back(2024_05_11, 2, 300, of: 2),
+    sell(2024_05_11, 2, 300),
+    take_back(2024_05_11, 2, 280, of: 5),
+    buy(2024_01_10, 5, 500),
+    sell(2024_05_10, 5, 700),
+  ])
+  expect columns.costs == [-500, -500, 500, -500, 1250, 1250]
+  expect columns.margins == [-300, 200, -200, 220, 0, -550]
+  expect columns.stock == [0, 0, 0, 0, 0, 0]
+}
+
+test "a supplier can only be sent what's held, and no more than was bought" {
+  expect filled(base() + [send_back(2024_05_10, 9, 0, of: 1)]) fails :not_held(3)
+  later = buy(2024_05_11, 50, 0)
+  expect filled(base() + [send_back(2024_05_10, 9, 0, of: 1), later]) fails :not_held(3)
+
+  twice = [send_back(2024_05_13, 5, 0, of: 1), send_back(2024_05_12, 6, 0, of: 1)]
+  expect filled(base() + twice + [later]) fails :too_many_returned(3)
+  expect filled(base() + twice) fails :too_many_returned(3)
+}
+
+test "a customer can return units to a purchase that has gone back to the supplier" {
+  rows = [send_back(2024_04_01, 8, 0, of: 0), take_back(2024_04_02, 12, 0, of: 2)]
+  columns = filled(base() + rows)
+  expect columns.costs[3..] == [-2400, -3100] and columns.stock == [2500, 600, 0, 0, 0]
+}
+
+test "a supplier return has to name a purchase of its product that isn't later" {
+  good = send_back(2024_05_10, 1, 0, of: 1)
+  bad = each(
+    Row { ..good, original: each(2, 3, 4, -1) },
+    Row { ..good, date: 2024_02_09 },
+    Row { ..good, product: 2 },
+  )
+  expect filled(base() + [bad]) fails :bad_original(3)
+  expect filled_from(base() + [good], [], index) fails :bad_original(3)
+}
+
+test "a supplier return needs units, and a refund and a value within the limit" {
+  expect filled(base() + [send_back(2024_05_10, each(0, -1), 0, of: 1)]) fails :bad_quantity(3)
+  expect filled(base() + [send_back(2024_04_10, 1, most, of: 1)]) fails :overflow(3)
+
+  rows = [buy(2024_05_01, 2, 0.02), buy(2024_05_01, 1, most), sell(2024_05_02, 1, 0)]
+  expect filled(rows + [send_back(2024_05_03, 1, 0, of: 1)]).margins[3] == -most
+  expect filled(rows + [send_back(2024_05_03, 2, 0, of: 0)]) fails :overflow(3)
 }
 
 test "the reasons for refusing a return name its row" {
