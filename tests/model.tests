@@ -8,7 +8,19 @@ import /src/price_index { Series }
 // The model's months are numbered from 1 to 6. A series has a level, or none, for each.
 const months = 6
 
-data Row { product: Int, month: Int, day: Int, kind: Kind, quantity: Int, cents: Int }
+data Row {
+  product: Int,
+  month: Int,
+  day: Int,
+  kind: Kind,
+  quantity: Int,
+  cents: Int,
+  original: Int = -1,
+}
+
+fn Row.date(self) -> (Int, Int) { (@month, @day) }
+
+fn Row.is_return(self) -> Bool { @kind is :customer_return | :supplier_return }
 
 data Books {
   rows: List<Row>,
@@ -21,7 +33,14 @@ data Books {
 }
 
 data Figures { cost: Int = 0, margin: Int = 0, stock: Int = 0 }
-type Outcome = filled(List<Figures>) | missing_month | not_held(Int) | overflow(Int)
+
+type Outcome =
+  | filled(List<Figures>)
+  | missing_month
+  | not_held(Int)
+  | overflow(Int)
+  | bad_original(Int)
+  | too_many_returned(Int)
 
 fn start(series: Map<Int, Int>) -> Int { series.keys().min() else panic("a series has a month") }
 
@@ -42,7 +61,18 @@ fn carried(books: Books, cents: Int, from: Int) -> i128? {
   (2 * top + bottom) / (2 * bottom)
 }
 
+fn has_good_original(rows: [Row], row: Row) -> Bool {
+  original = rows.get(row.original) else return false
+  (row.kind, original.kind) is (:customer_return, :sale) | (:supplier_return, :purchase)
+    and original.product == row.product
+    and original.date() <= row.date()
+}
+
 fn modeled(books: Books) -> Outcome {
+  for at, row in books.rows {
+    if row.is_return() and not has_good_original(books.rows, row) { return :bad_original(at) }
+  }
+
   if carried(books, 0, books.closing) is none { return :missing_month }
   var restated = List<Int>()
   for at, row in books.rows {
@@ -53,6 +83,9 @@ fn modeled(books: Books) -> Outcome {
   // The shelf has an item for each unit in stock, oldest first, which is the row that bought it.
   // Products are taken one at a time, since that decides which short sale is named.
   var shelf = List<Int>(), figures = List.filled(books.rows.size, Figures {})
+
+  // Each sale's units in the order that it took them, and the units returned against each row.
+  var sold = List.filled(books.rows.size, List<Int>()), returned = List.filled(books.rows.size, 0)
   for at in in_calendar_order(books.rows).sorted_by(at => books.rows[at].product) {
     row = books.rows[at]
     if row.kind is :purchase {
@@ -61,19 +94,39 @@ fn modeled(books: Books) -> Outcome {
       continue
     }
 
+    if row.is_return() {
+      returned[row.original] += row.quantity
+      if returned[row.original] > books.rows[row.original].quantity {
+        return :too_many_returned(at)
+      }
+    }
+
+    var moved = 0
     for _ in 0..row.quantity {
-      place =
-        shelf.find_where(unit => books.rows[unit].product == row.product) else return :not_held(at)
-      lot = shelf.remove(place)
+      lot = if row.kind is :customer_return {
+        unit = sold[row.original].pop() else panic("the customer has a unit left")
+        shelf.push(unit)
+        shelf.sort_by(one => (books.rows[one].date(), one))
+        unit
+      } else {
+        own = if row.kind is :supplier_return { shelf.find(row.original) } else { none }
+        oldest = shelf.find_where(unit => books.rows[unit].product == row.product)
+        shelf.remove((own else oldest) else return :not_held(at))
+      }
+
+      if row.kind is :sale { sold[at].push(lot) }
       bought = books.rows[lot].quantity
       left = shelf.count(unit => unit == lot)
       worth = Int((2 * i128(restated[lot]) * left + bought) / (2 * bought))
-      figures[at].cost =
-        figures[at].cost.checked_add(figures[lot].stock - worth) else return :overflow(at)
+      moved = moved.checked_add((figures[lot].stock - worth).abs()) else return :overflow(at)
       figures[lot].stock = worth
     }
 
-    figures[at].margin = restated[at] - figures[at].cost
+    figures[at] = match row.kind {
+      :customer_return => Figures { cost: -moved, margin: moved - restated[at] }
+      :supplier_return => Figures { cost: -moved, margin: restated[at] - moved }
+      else => Figures { cost: moved, margin: restated[at] - moved }
+    }
   }
 
   :filled(figures)
@@ -83,11 +136,16 @@ fn in_calendar_order(rows: [Row]) -> List<Int> {
   var order = List<Int>()
   for month in 1..=months {
     for day in 1..=2 {
-      for kind in [Kind.purchase, Kind.sale] {
-        for at, row in rows {
-          if (row.month, row.day, row.kind) == (month, day, kind) { order.push(at) }
-        }
+      today = List.filled_by(rows.size, at => Int(at)).filter(at => rows[at].date() == (month, day))
+      returns = today.filter(at => rows[at].kind is :customer_return)
+      order += today.filter(at => rows[at].kind is :purchase)
+      order += returns.filter(at => not today.has(rows[at].original))
+      for sale in today.filter(at => rows[at].kind is :sale) {
+        order.push(sale)
+        order += returns.filter(at => rows[at].original == sale)
       }
+
+      order += today.filter(at => rows[at].kind is :supplier_return)
     }
   }
 
@@ -101,7 +159,8 @@ fn actual(books: Books) -> Outcome {
   kinds = rows.map(row => row.kind)
   quantities = rows.map(row => row.quantity * books.pack_size)
   amounts = rows.map(row => Money.units(row.cents))
-  movements = Movements { products, dates, kinds, quantities, amounts, originals: [] }
+  originals = rows.map(row => row.original)
+  movements = Movements { products, dates, kinds, quantities, amounts, originals }
 
   listed = books.series.map(one => one.map((month, _) => books.calendar[month - 1]))
   levels = books.series.map(one => one.values())
@@ -120,8 +179,10 @@ fn actual(books: Books) -> Outcome {
     expect costs == stale and margins == stale and stock == stale
     if problem is :missing_month(_) { return :missing_month }
     if problem is :overflow(at) { return :overflow(at) }
+    if problem is :bad_original(at) { return :bad_original(at) }
+    if problem is :too_many_returned(at) { return :too_many_returned(at) }
     :not_held(row) = problem else panic("refused because {problem}")
-    expect rows[row].kind is :sale
+    expect rows[row].kind is :sale | :supplier_return
     return :not_held(row)
   }
 
@@ -175,6 +236,7 @@ test "the library agrees with the model, in filling the columns and in refusing 
       :missing_month => missing_month += 1
       :not_held(_) => not_held += 1
       :overflow(_) => panic("these amounts are small")
+      :bad_original(_) | :too_many_returned(_) => panic("these books have no returns")
     }
   }
 
@@ -231,7 +293,99 @@ test "the library agrees with the model at the limits of dates, quantities and a
   expect filled_to_limit > 100 and amount_overflows > 100 and cost_overflows > 100
 }
 
+// Adds returns, now and then a bad one, and then shuffles the rows.
+fn with_returns(take books: Books, seed: Int) -> Books {
+  var rng = random.new(seed ^ 0x5eed), rows = copy books.rows
+  var returnable = rows.map(row => row.quantity)
+  for _ in 0..rng.below(books.rows.size + 1) + books.rows.size / 2 {
+    original = rng.below(books.rows.size)
+    row = rows[original]
+    if row.kind is :purchase and (returnable[original] == 0 or rng.below(2) == 0) { continue }
+
+    least = if row.kind is :sale { 0 } else { 1 }
+    is_too_many = returnable[original] < 7 and rng.below(60) == 0
+    quantity = if is_too_many {
+      returnable[original] + 1
+    } else {
+      least + rng.below(returnable[original] + 1 - least)
+    }
+
+    returnable[original] = max(0, returnable[original] - quantity)
+    first_day = 2 * row.month + row.day - 3
+    day = first_day + rng.below(2 * books.closing - first_day)
+    rows.push(Row {
+      product: row.product,
+      month: 1 + day / 2,
+      day: 1 + day % 2,
+      kind: if row.kind is :sale { :customer_return } else { :supplier_return },
+      quantity,
+      cents: rows[rng.below(rows.size)].cents,
+      original,
+    })
+  }
+
+  var order = List.filled_by(rows.size, at => Int(at))
+  rng.shuffle(edit order)
+  books.rows = order.map(at => {
+    is_random = not rows[at].is_return() or rng.below(100) == 0
+    original = if is_random { rng.below(rows.size + 2) - 1 } else { order.find(rows[at].original) }
+    Row { ..rows[at], original: original else panic("every row has a place") }
+  })
+
+  books
+}
+
+test "the library agrees with the model on books with returns" {
+  var outcomes = Map<Text, Int>()
+  for seed in 0..6000 {
+    for books in [with_returns(random_books(seed), seed), with_returns(extreme_books(seed), seed)] {
+      expected = modeled(books)
+      expect (seed, actual(books)) == (seed, expected)
+      outcomes.increment(match expected {
+        :filled(_) => "filled, with returns: {books.rows.any(row => row.is_return())}"
+        :missing_month => "missing month"
+        :not_held(at) => "{books.rows[at].kind} not held"
+        :overflow(at) => "{books.rows[at].kind} overflows"
+        :bad_original(at) => "{books.rows[at].kind} has a bad original"
+        :too_many_returned(at) => "{books.rows[at].kind} is too many"
+      })
+    }
+  }
+
+  // That's all the outcomes that there are.
+  expect outcomes.size == 13 and outcomes.all((_, count) => count > 20)
+  expect outcomes["filled, with returns: true"] > 1000
+}
+
+test "a return never changes the cost or margin of a row that comes before it" {
+  var compared = 0
+  for seed in 0..500 {
+    books = with_returns(random_books(seed), seed)
+    :filled(figures) = actual(books) else continue
+    order = in_calendar_order(books.rows)
+    for turn, at in order {
+      if not books.rows[at].is_return() { continue }
+
+      // Buying another product in its place keeps the other rows' numbers.
+      var without = copy books
+      without.rows[at] = Row { ..books.rows[at], product: 9, kind: :purchase, quantity: 1 }
+      :filled(others) = actual(without) else continue
+      for row in order[..turn] {
+        expect (others[row].cost, others[row].margin) == (figures[row].cost, figures[row].margin)
+      }
+
+      compared += 1
+    }
+  }
+
+  expect compared > 500
+}
+
 // The tests above fix their seeds in order to count outcomes. `stet test --for` can vary this one.
 test "the library agrees with the model from any seed" (seed: Int) {
-  for books in [random_books(seed), extreme_books(seed)] { expect actual(books) == modeled(books) }
+  for books in [random_books(seed), extreme_books(seed)] {
+    expect actual(books) == modeled(books)
+    returns = with_returns(books, seed)
+    expect actual(returns) == modeled(returns)
+  }
 }
