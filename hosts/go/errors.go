@@ -3,7 +3,10 @@ package restate
 // #include "lib/restate.h"
 import "C"
 
-import "unsafe"
+import (
+	"fmt"
+	"unsafe"
+)
 
 // Reason says why a call was refused. Each one's comment names the fields of Error that it sets.
 type Reason int
@@ -23,6 +26,8 @@ const (
 	MissingMonth      Reason = C.restate_Problem_missing_month      // Month
 	NotHeld           Reason = C.restate_Problem_not_held           // Row
 	Overflow          Reason = C.restate_Problem_overflow           // Row
+	BadOriginal       Reason = C.restate_Problem_bad_original       // Row
+	TooManyReturned   Reason = C.restate_Problem_too_many_returned  // Row
 
 	BadKind Reason = -1 // Row
 	// Stopped means that an output column shared memory with another column, or that memory ran out.
@@ -47,7 +52,7 @@ func stopped() *Error {
 	return &Error{Reason: Stopped, message: "the call was stopped: " + C.GoString(C.restate_stopped())}
 }
 
-func refused(heap *C.restate_Heap, problem *C.restate_Problem) *Error {
+func refused(heap *C.restate_Heap, problem *C.restate_Problem, kinds []Kind) *Error {
 	// The text is freed along with the heap.
 	var text C.restate_Text
 	if C.restate_try_describe(heap, problem, &text) != C.restate_RETURNED {
@@ -57,7 +62,7 @@ func refused(heap *C.restate_Heap, problem *C.restate_Problem) *Error {
 	e := &Error{Reason: Reason(problem.kind), message: C.GoStringN(text.data, C.int(text.size))}
 	details := unsafe.Pointer(&problem.anon0)
 	switch e.Reason {
-	case BadDate, BadQuantity, NegativeAmount, AfterClosing, NotHeld, Overflow:
+	case BadDate, BadQuantity, NegativeAmount, AfterClosing, NotHeld, Overflow, BadOriginal, TooManyReturned:
 		e.Row = int(*(*C.int64_t)(details))
 	case BadSeries:
 		e.Series = int(*(*C.int64_t)(details))
@@ -69,6 +74,11 @@ func refused(heap *C.restate_Heap, problem *C.restate_Problem) *Error {
 		e.Series, e.Month = int(link.series), int64(link.month)
 	case MissingMonth:
 		e.Month = int64(*(*C.int64_t)(details))
+	}
+
+	// The library words this reason for a sale, since a problem doesn't say what kind its row is.
+	if e.Reason == NotHeld && kinds[e.Row] == SupplierReturn {
+		e.message = fmt.Sprintf("row %d: the return is for more than is in stock on its date", e.Row)
 	}
 	return e
 }

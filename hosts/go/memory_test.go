@@ -25,8 +25,8 @@ func TestColumnInAStructWithPointers(t *testing.T) {
 	}
 }
 
-// room holds any one column of the small job.
-type room [3]int64
+// room holds any one column of the small job, with a return.
+type room [4]int64
 
 type record struct {
 	line []byte
@@ -72,6 +72,7 @@ func TestEveryColumnInEveryKindOfMemory(t *testing.T) {
 		"Kinds":         func(j *job, to *room) { move(&j.Kinds, to) },
 		"Quantities":    func(j *job, to *room) { move(&j.Quantities, to) },
 		"Amounts":       func(j *job, to *room) { move(&j.Amounts, to) },
+		"Originals":     func(j *job, to *room) { move(&j.Originals, to) },
 		"Months":        func(j *job, to *room) { move(&j.series[0].Months, to) },
 		"Levels":        func(j *job, to *room) { move(&j.series[1].Levels, to) },
 		"RestatedCosts": func(j *job, to *room) { move(&j.out.RestatedCosts, to) },
@@ -84,6 +85,8 @@ func TestEveryColumnInEveryKindOfMemory(t *testing.T) {
 			for _, sold := range []int64{14, 21} {
 				plain, moved := smallJob(), smallJob()
 				plain.Quantities[2], moved.Quantities[2] = sold, sold
+				plain.addReturn(CustomerReturn, 1, 100_00, 2)
+				moved.addReturn(CustomerReturn, 1, 100_00, 2)
 				moveColumn(&moved, to)
 				if got, want := outcome(moved), outcome(plain); got != want {
 					t.Errorf("%s in %s: got %s, want %s", column, place, got, want)

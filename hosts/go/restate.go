@@ -1,5 +1,5 @@
-// Package restate restates purchases and sales in one month's money, to separate real margin from
-// inflation. The work is done by a Stet library, which has to be built into lib/ first.
+// Package restate restates purchases, sales and returns in one month's money, to separate real margin
+// from inflation. The work is done by a Stet library, which has to be built into lib/ first.
 package restate
 
 // #cgo LDFLAGS: ${SRCDIR}/lib/librestate.a
@@ -20,21 +20,27 @@ import (
 //go:embed lib
 var _ embed.FS
 
-// Kind says whether a movement brings goods in or takes them out.
+// Kind says which way a movement takes goods, and who is on the other side.
 type Kind uint8
 
 const (
-	Purchase Kind = C.restate_Kind_purchase
-	Sale     Kind = C.restate_Kind_sale
+	Purchase       Kind = C.restate_Kind_purchase
+	Sale           Kind = C.restate_Kind_sale
+	CustomerReturn Kind = C.restate_Kind_customer_return
+	SupplierReturn Kind = C.restate_Kind_supplier_return
 )
 
-// Movements are purchases and sales, with one row for each, in any order.
+// Movements are purchases, sales and returns, with one row for each, in any order.
 type Movements struct {
 	Products   []int64 // Any number that identifies the product.
 	Dates      []int64 // YYYYMMDD.
 	Kinds      []Kind
-	Quantities []int64 // Positive, and in one unit for all of a product's rows.
-	Amounts    []int64 // Cents paid or received for the whole row, in the money of its own month.
+	Quantities []int64 // Positive, or 0 for a customer's credit note, and in one unit for each product.
+	Amounts    []int64 // Cents paid, received or refunded for the whole row, in its own month's money.
+
+	// For a return, the row of the sale or purchase that it reverses, counted from 0. Other rows
+	// ignore it, and books without returns may leave it out.
+	Originals []int64
 }
 
 // Series is a price index on one base. Only the ratios between its levels matter, so drop the
@@ -45,10 +51,11 @@ type Series struct {
 }
 
 // Columns are what Restate fills, with a row for each movement, in cents of the closing month.
+// A return's cost is minus the value of its goods, and its margin is what it gained or lost.
 type Columns struct {
 	RestatedCosts []int64 // What a purchase cost, or what the goods in a sale cost.
 	RealMargins   []int64 // What a sale brought in, less its cost. It's 0 for a purchase.
-	StockValues   []int64 // The value of what's left of a purchase. It's 0 for a sale.
+	StockValues   []int64 // The value of what's left of a purchase. It's 0 for other rows.
 }
 
 // NewColumns returns columns for that many movements.
@@ -64,8 +71,8 @@ func NewColumns(rows int) Columns {
 func Restate(movements Movements, series []Series, closing int64, out Columns) error {
 	// The library would stop at an unknown kind too, but it couldn't say in which row.
 	for row, kind := range movements.Kinds {
-		if kind != Purchase && kind != Sale {
-			message := fmt.Sprintf("row %d: the kind isn't Purchase or Sale", row)
+		if kind > SupplierReturn {
+			message := fmt.Sprintf("row %d: the kind isn't Purchase, Sale, CustomerReturn or SupplierReturn", row)
 			return &Error{Reason: BadKind, Row: row, message: message}
 		}
 	}
@@ -100,6 +107,7 @@ func Restate(movements Movements, series []Series, closing int64, out Columns) e
 		kinds:      C.restate_KindSlice{(*C.restate_Kind)(pin(&pins, movements.Kinds)), size(movements.Kinds)},
 		quantities: numbers(&pins, movements.Quantities),
 		amounts:    C.restate_Decimal2Slice(cents(&pins, movements.Amounts)),
+		originals:  numbers(&pins, movements.Originals),
 	}
 	cSeries := make([]C.restate_Series, len(series))
 	for i, one := range series {
@@ -115,7 +123,7 @@ func Restate(movements Movements, series []Series, closing int64, out Columns) e
 		return stopped()
 	}
 	if result.kind != C.restate_NothingOrProblem_ok {
-		return refused(heap, (*C.restate_Problem)(unsafe.Pointer(&result.anon0)))
+		return refused(heap, (*C.restate_Problem)(unsafe.Pointer(&result.anon0)), movements.Kinds)
 	}
 	return nil
 }

@@ -38,6 +38,17 @@ func smallJob() job {
 	}
 }
 
+// addReturn adds a row in May to the small job.
+func (j *job) addReturn(kind Kind, quantity, refund, original int64) {
+	if j.Originals == nil {
+		j.Originals = make([]int64, len(j.Products))
+	}
+	j.Products, j.Dates, j.Kinds = append(j.Products, 7), append(j.Dates, 20240510), append(j.Kinds, kind)
+	j.Quantities, j.Amounts = append(j.Quantities, quantity), append(j.Amounts, refund)
+	j.Originals = append(j.Originals, original)
+	j.out = Columns{append(j.out.RestatedCosts, 1), append(j.out.RealMargins, 2), append(j.out.StockValues, 3)}
+}
+
 func TestFillsColumns(t *testing.T) {
 	j := smallJob()
 	if err := j.run(); err != nil {
@@ -51,6 +62,21 @@ func TestFillsColumns(t *testing.T) {
 	}
 	if !reflect.DeepEqual(j, want) {
 		t.Errorf("got %v, want %v", j, want)
+	}
+}
+
+func TestFillsColumnsForReturns(t *testing.T) {
+	j := smallJob()
+	j.addReturn(CustomerReturn, 5, 1000_00, 2)
+	j.addReturn(CustomerReturn, 0, 80_00, 2)
+	j.addReturn(SupplierReturn, 2, 400_00, 0)
+	want := Columns{
+		RestatedCosts: []int64{3000_00, 3300_00, 4320_00, -1620_00, 0, -630_00},
+		RealMargins:   []int64{0, 0, -570_00, 620_00, -80_00, -230_00},
+		StockValues:   []int64{0, 2970_00, 0, 0, 0, 0},
+	}
+	if err := j.run(); err != nil || !reflect.DeepEqual(j.out, want) {
+		t.Errorf("got %v and %v, want %v", j.out, err, want)
 	}
 }
 
@@ -72,8 +98,8 @@ func TestRefusalsLeaveColumnsUntouched(t *testing.T) {
 			"the closing month isn't a month in the form YYYYMM"},
 		{func(j *job) { j.Dates[1] = 20240230 }, Error{Reason: BadDate, Row: 1},
 			"row 1: the date isn't a day in the form YYYYMMDD"},
-		{func(j *job) { j.Kinds[2] = 2 }, Error{Reason: BadKind, Row: 2},
-			"row 2: the kind isn't Purchase or Sale"},
+		{func(j *job) { j.Kinds[2] = 4 }, Error{Reason: BadKind, Row: 2},
+			"row 2: the kind isn't Purchase, Sale, CustomerReturn or SupplierReturn"},
 		{func(j *job) { j.Quantities[2] = -14 }, Error{Reason: BadQuantity, Row: 2},
 			"row 2: the quantity isn't positive"},
 		{func(j *job) { j.Amounts[1] = math.MinInt64 }, Error{Reason: NegativeAmount, Row: 1},
@@ -101,6 +127,14 @@ func TestRefusalsLeaveColumnsUntouched(t *testing.T) {
 		// Each purchase fits, but the sale's cost is their sum.
 		{func(j *job) { j.Amounts[0], j.Amounts[1] = 3e18, 3e18 }, Error{Reason: Overflow, Row: 2},
 			"row 2: a restated amount doesn't fit in 64 bits"},
+		{func(j *job) { j.Originals = []int64{0, 0} }, Error{Reason: UnevenColumns},
+			"the movement and output columns aren't all the same length"},
+		{func(j *job) { j.Kinds[1] = SupplierReturn }, Error{Reason: BadOriginal, Row: 1},
+			"row 1: the original isn't a row that this return can reverse"},
+		{func(j *job) { j.addReturn(CustomerReturn, 15, 0, 2) }, Error{Reason: TooManyReturned, Row: 3},
+			"row 3: the units returned come to more than the original's"},
+		{func(j *job) { j.addReturn(SupplierReturn, 7, 0, 1) }, Error{Reason: NotHeld, Row: 3},
+			"row 3: the return is for more than is in stock on its date"},
 	}
 	for _, c := range cases {
 		c.want.message = c.message
@@ -115,6 +149,9 @@ func TestOverlappingColumnsAreRefused(t *testing.T) {
 		"one output used twice": func(j *job) { j.out.RealMargins = j.out.StockValues },
 		"an input as an output": func(j *job) { j.out.RestatedCosts = j.Amounts },
 		"a series as an output": func(j *job) { j.out.RestatedCosts = j.series[0].Levels },
+		"originals as costs":    func(j *job) { j.Originals = j.out.RestatedCosts },
+		"originals as margins":  func(j *job) { j.Originals = j.out.RealMargins },
+		"originals as stock":    func(j *job) { j.Originals = j.out.StockValues },
 	} {
 		if got := refusal(t, spoil); got.Reason != Stopped {
 			t.Errorf("%s: got %v", name, got)

@@ -53,7 +53,7 @@ func randomJob(size, products int, seed int64) (job, map[int64]*big.Rat) {
 	rng := rand.New(rand.NewSource(seed))
 	series, growth := inflation(rng)
 	column := func() []int64 { return make([]int64, size) }
-	m := Movements{column(), column(), make([]Kind, size), column(), column()}
+	m := Movements{column(), column(), make([]Kind, size), column(), column(), nil}
 	held := make([]int64, products)
 	for n, row := range rng.Perm(size) {
 		day := n * (lastMonth + 1) * 28 / size
