@@ -71,6 +71,54 @@ func randomJob(size, products int, seed int64) (job, map[int64]*big.Rat) {
 	return job{m, series, month(lastMonth), NewColumns(size)}, growth
 }
 
+// jobWithReturns makes good books in which about a tenth of the rows are returns, of rows of any
+// age. A sale may be for as much as `reach` purchases.
+func jobWithReturns(size, products int, reach, seed int64) (job, map[int64]*big.Rat) {
+	rng := rand.New(rand.NewSource(seed))
+	series, growth := inflation(rng)
+	j := job{series: series, closing: month(lastMonth), out: NewColumns(size)}
+	held, returnable := make([]int64, products), make([]int64, size)
+
+	// A row may not count on what a later step of its day brings in, so this waits for the next day.
+	var comingBack []int
+	for row := 0; row < size; row++ {
+		day := row * (lastMonth + 1) * 28 / size
+		date, amount := month(day/28)*100+int64(day%28+1), rng.Int63n(10_000_000_00)
+		if row > 0 && j.Dates[row-1] < date {
+			for _, back := range comingBack {
+				held[j.Products[back]] += j.Quantities[back]
+			}
+			comingBack = nil
+		}
+
+		if row > 0 && rng.Intn(9) == 0 {
+			original := row - 1 - rng.Intn(row)>>rng.Intn(20)
+			product, quantity := j.Products[original], rng.Int63n(returnable[original]+1)
+			if kind := j.Kinds[original]; kind == Sale || kind == Purchase && 0 < quantity && quantity <= held[product] {
+				j.add(reversing(kind), product, date, quantity, amount, original)
+				returnable[original] -= quantity
+				if kind == Sale {
+					comingBack = append(comingBack, row)
+				} else {
+					held[product] -= quantity
+				}
+				continue
+			}
+		}
+
+		product, kind, quantity := int64(rng.Intn(products)), Purchase, 1+rng.Int63n(1000)
+		if sold := 1 + rng.Int63n(1000*reach); sold <= held[product] && rng.Int63n(1+reach) == 0 {
+			kind, quantity = Sale, sold
+			held[product] -= sold
+		} else {
+			held[product] += quantity
+		}
+		j.add(kind, product, date, quantity, amount, -1)
+		returnable[row] = quantity
+	}
+	return j, growth
+}
+
 // nearestCent rounds cents times growth, with half a cent going up.
 func nearestCent(cents int64, growth *big.Rat) int64 {
 	n := new(big.Int).Mul(big.NewInt(2*cents), growth.Num())
@@ -108,6 +156,36 @@ func TestLargeBooks(t *testing.T) {
 
 		if want, refusal := modeled(j, growth); refusal != nil || !reflect.DeepEqual(j.out, want) {
 			t.Fatalf("with %d products, the columns aren't the model's", products)
+		}
+	}
+}
+
+func TestLargeBooksWithReturns(t *testing.T) {
+	for _, shape := range [][2]int{{1, 1}, {1, 30}, {50_000, 1}} {
+		j, growth := jobWithReturns(*rows, shape[0], int64(shape[1]), 5)
+		start := time.Now()
+		if err := j.run(); err != nil {
+			t.Fatal(err)
+		}
+		took := time.Since(start)
+
+		unaccounted, returns := make([]int64, shape[0]), 0
+		for row, product := range j.Products {
+			if kind := j.Kinds[row]; kind == Sale || kind == CustomerReturn {
+				unaccounted[product] -= j.out.RestatedCosts[row]
+			} else {
+				unaccounted[product] += j.out.RestatedCosts[row] - j.out.StockValues[row]
+			}
+			if j.Originals[row] >= 0 {
+				returns++
+			}
+		}
+		t.Logf("%d rows of %d products, with %d returns, took %v", *rows, shape[0], returns, took)
+		if slices.Min(unaccounted) != 0 || slices.Max(unaccounted) != 0 {
+			t.Fatalf("%v: a product's cents don't add up", shape)
+		}
+		if want, refusal := modeled(j, growth); refusal != nil || !reflect.DeepEqual(j.out, want) {
+			t.Fatalf("%v: the columns aren't the model's", shape)
 		}
 	}
 }
