@@ -1,8 +1,9 @@
 // Matches each sale to the oldest purchases of its product: first in, first out. Returns move
 // goods the other way.
 
+import ./bundle { end_of }
 import ./movements { Money, Movement, reversed_by }
-import ./pile { Pile, end_of }
+import ./pile { Pile }
 import ./problem { Problem }
 
 // What matching has made of one row.
@@ -51,13 +52,13 @@ fn place_in_day(rows: [Movement], at: Size) -> Int {
 // Fills the lines of one product, whose rows have these numbers.
 fn match_product(rows: [Movement], turns: [Size], edit lines: [Line]) fails Problem {
   // The stock has every purchase from the start, but a row can't reach those after its own date.
-  var stock = Pile()
+  var stock = Pile(:oldest)
 
   // What each sale's customer still has. It's only kept for the sales that have returns.
   var sold = Map<Size, Pile>()
   for at in reverse turns {
     if rows[at].kind is :purchase { stock.add_purchase(rows, at) }
-    if rows[at].kind is :customer_return { sold[rows[at].original] = Pile() }
+    if rows[at].kind is :customer_return { sold[rows[at].original] = Pile(:newest) }
   }
 
   for at in turns {
@@ -87,5 +88,8 @@ fn match_product(rows: [Movement], turns: [Size], edit lines: [Line]) fails Prob
     lines[at].cost = if row.kind is :sale { moved } else { -moved }
   }
 
-  while stock.pop_lot() is some(lot) { lines[lot.purchase].stock_value = lot.value }
+  while stock.units > 0 {
+    lot = stock.pop_lot()
+    lines[lot.purchase].stock_value = lot.value
+  }
 }

@@ -160,32 +160,101 @@ func TestLargeBooks(t *testing.T) {
 	}
 }
 
+// expectBalanced runs a large job with returns, which may take seconds, and can't lose a cent.
+func expectBalanced(t *testing.T, j job) {
+	t.Helper()
+	start := time.Now()
+	if err := j.run(); err != nil {
+		t.Fatal(err)
+	}
+	took := time.Since(start)
+
+	unaccounted, returns := map[int64]int64{}, 0
+	for row, product := range j.Products {
+		if kind := j.Kinds[row]; kind == Sale || kind == CustomerReturn {
+			unaccounted[product] -= j.out.RestatedCosts[row]
+		} else {
+			unaccounted[product] += j.out.RestatedCosts[row] - j.out.StockValues[row]
+		}
+		if j.Originals[row] >= 0 {
+			returns++
+		}
+	}
+	for product, cents := range unaccounted {
+		if cents != 0 {
+			t.Fatalf("product %d is out by %d cents", product, cents)
+		}
+	}
+
+	t.Logf("%d rows of %d products, with %d returns, took %v", len(j.Products), len(unaccounted), returns, took)
+	if limit := time.Duration(len(j.Products)) * 20 * time.Microsecond; took > limit {
+		t.Errorf("that's more than %v", limit)
+	}
+}
+
 func TestLargeBooksWithReturns(t *testing.T) {
 	for _, shape := range [][2]int{{1, 1}, {1, 30}, {50_000, 1}} {
 		j, growth := jobWithReturns(*rows, shape[0], int64(shape[1]), 5)
-		start := time.Now()
-		if err := j.run(); err != nil {
-			t.Fatal(err)
-		}
-		took := time.Since(start)
-
-		unaccounted, returns := make([]int64, shape[0]), 0
-		for row, product := range j.Products {
-			if kind := j.Kinds[row]; kind == Sale || kind == CustomerReturn {
-				unaccounted[product] -= j.out.RestatedCosts[row]
-			} else {
-				unaccounted[product] += j.out.RestatedCosts[row] - j.out.StockValues[row]
-			}
-			if j.Originals[row] >= 0 {
-				returns++
-			}
-		}
-		t.Logf("%d rows of %d products, with %d returns, took %v", *rows, shape[0], returns, took)
-		if slices.Min(unaccounted) != 0 || slices.Max(unaccounted) != 0 {
-			t.Fatalf("%v: a product's cents don't add up", shape)
-		}
+		expectBalanced(t, j)
 		if want, refusal := modeled(j, growth); refusal != nil || !reflect.DeepEqual(j.out, want) {
 			t.Fatalf("%v: the columns aren't the model's", shape)
+		}
+	}
+}
+
+// churn makes books of one product, in which nearly every purchase is sold and comes back, over and
+// over. A tenth of the rows are returns. If `combed`, there are many small sales first, and every
+// other one is returned, so that the stock is full of gaps.
+func churn(size int, combed bool, seed int64) (job, map[int64]*big.Rat) {
+	rng := rand.New(rand.NewSource(seed))
+	series, growth := inflation(rng)
+	j := job{series: series, closing: month(lastMonth), out: NewColumns(size)}
+	held := int64(0)
+	add := func(kind Kind, day, quantity int64, original int) int {
+		j.add(kind, 1, j.closing*100+day, quantity, rng.Int63n(1000_00), original)
+		return len(j.Kinds) - 1
+	}
+
+	teeth := 0
+	if combed {
+		teeth = size / 25
+	}
+	for ; len(j.Kinds) < size*8/10-teeth; held += 3 {
+		add(Purchase, 1, 3, -1)
+	}
+	for n := 0; n < teeth; n++ {
+		add(CustomerReturn, 3, 2, add(Sale, 2, 2, -1))
+		add(Sale, 2, 2, -1)
+		held -= 2
+	}
+	for len(j.Kinds) < size {
+		quantity := held - rng.Int63n(held/2)
+		if sale := add(Sale, 4, quantity, -1); len(j.Kinds) < size {
+			kept := rng.Int63n(2)
+			add(CustomerReturn, 4, quantity-kept, sale)
+			held -= kept
+		}
+	}
+	return j, growth
+}
+
+// Moving one purchase at a time, as the model does, would take hours for a million of these rows.
+func TestGoodsThatKeepComingBack(t *testing.T) {
+	for _, combed := range []bool{false, true} {
+		if small, growth := churn(3000, combed, 6); compared(t, small, growth) != "filled" {
+			t.Fatal("good books were refused")
+		}
+
+		j, _ := churn(*rows, combed, 7)
+		expectBalanced(t, j)
+	}
+}
+
+// Books of this size tie their goods into bundles that are many levels deep.
+func TestManyBooksWithReturns(t *testing.T) {
+	for seed := int64(0); seed < 200; seed++ {
+		if j, growth := jobWithReturns(2000, 1, 1+seed%40, seed); compared(t, j, growth) != "filled" {
+			t.Fatalf("seed %d: good books were refused", seed)
 		}
 	}
 }
