@@ -2,6 +2,7 @@
 // goods the other way.
 
 import ./bundle { end_of }
+import ./calendar { Date }
 import ./movements { Money, Movement, reversed_by }
 import ./pile { Pile }
 import ./problem { Problem }
@@ -19,8 +20,15 @@ pub data Line {
 // Returns a line for each row. The rows' amounts should all be in the same month's money.
 pub fn match_movements(rows: [Movement]) -> List<Line> fails Problem {
   var lines = rows.map(row => unmatched_line(row))
+  var returned_sales = Set<Size>()
+  for row in rows {
+    if row.kind is :customer_return { returned_sales.add(row.original) }
+  }
+
   order = in_turn(rows)
-  for turns in order.chunks_by(at => rows[at].product) { match_product(rows, turns, edit lines) }
+  for turns in order.chunks_by(turn => turn.product) {
+    match_product(rows, turns, returned_sales, edit lines)
+  }
 
   lines
 }
@@ -30,18 +38,29 @@ fn unmatched_line(row: Movement) -> Line {
   Line { returnable: row.quantity, cost, stock_value: 0 }
 }
 
-// Returns the numbers of the rows, by product, and then in the order that they count.
-fn in_turn(rows: [Movement]) -> List<Size> {
-  var numbers = List.filled_by(rows.size, at => Size(at))
-  numbers.sort_by(at => (rows[at].product, rows[at].date, place_in_day(rows, at)))
-  numbers
+// A row's number, with a copy of what's needed to sort it or skip it. The rows are in any order, so
+// each look at one is likely to miss the processor's cache.
+data Turn { at: Size, product: Int, date: Date, place: Int }
+
+fn Turn.new(rows: [Movement], at: Size) -> Turn {
+  row = rows[at]
+  Turn { at, product: row.product, date: row.date, place: place_in_day(rows, at) }
 }
+
+// Returns the rows' turns, by product, and then in the order that they count.
+fn in_turn(rows: [Movement]) -> List<Turn> {
+  var turns = List.filled_by(rows.size, at => Turn(rows, at))
+  turns.sort_by(turn => (turn.product, turn.date, turn.place))
+  turns
+}
+
+const purchase_place = -2
 
 // A date has no time of day, so this orders one day's rows. Those that tie go by row.
 fn place_in_day(rows: [Movement], at: Size) -> Int {
   row = rows[at]
   match row.kind {
-    :purchase => -2
+    :purchase => purchase_place
     :customer_return if rows[row.original].date < row.date => -1
     :sale => 2 * at
     :customer_return => 2 * row.original + 1
@@ -49,19 +68,21 @@ fn place_in_day(rows: [Movement], at: Size) -> Int {
   }
 }
 
-// Fills the lines of one product, whose rows have these numbers.
-fn match_product(rows: [Movement], turns: [Size], edit lines: [Line]) fails Problem {
+// Fills the lines of one product, which has these turns.
+fn match_product(rows: [Movement], turns: [Turn], returned_sales: Set<Size>, edit lines: [Line])
+    fails Problem {
   // The stock has every purchase from the start, but a row can't reach those after its own date.
   var stock = Pile(:oldest)
+  for turn in reverse turns {
+    if turn.place == purchase_place { stock.add_purchase(rows, turn.at) }
+  }
 
   // What each sale's customer still has. It's only kept for the sales that have returns.
   var sold = Map<Size, Pile>()
-  for at in reverse turns {
-    if rows[at].kind is :purchase { stock.add_purchase(rows, at) }
-    if rows[at].kind is :customer_return { sold[rows[at].original] = Pile(:newest) }
-  }
+  for turn in turns {
+    if turn.place == purchase_place { continue }
 
-  for at in turns {
+    at = turn.at
     row = rows[at]
     if reversed_by(row.kind) is not none {
       if row.quantity > lines[row.original].returnable { fail :too_many_returned(at) }
@@ -73,7 +94,7 @@ fn match_product(rows: [Movement], turns: [Size], edit lines: [Line]) fails Prob
       :purchase => continue
       :sale => {
         taken = stock.take_oldest(rows, row.quantity, end_of(row.date))
-        if sold.has(at) { sold[at] = taken }
+        if returned_sales.has(at) { sold[at] = taken }
       }
       :customer_return => stock.put_back(rows, edit sold[row.original], row.quantity)
       :supplier_return => {
