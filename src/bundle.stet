@@ -1,10 +1,14 @@
 // Goods from one purchase or from many, which can be counted and valued without looking inside.
 
+part bundle_rules
+
 import ./calendar { Date }
 import ./movements { Amount, Movement, Quantity }
+import ./price_index { is_nearest, nearest }
+import ./sums
 
 // Orders purchases by date, and then by row. The lower number is the older.
-pub type Age = i128
+pub type Age = i128 where -(1 << 121) < it < 1 << 121
 
 pub fn age_of(date: Date, row: Size) -> Age { i128(date) * (1 << 57) + row }
 
@@ -18,6 +22,9 @@ pub data Lot { purchase: Size, date: Date, units: Quantity, value: Amount }
 
 // A lot is valued from the whole purchase each time, so rounding never builds up.
 pub fn Lot.new(rows: [Movement], purchase: Size, units: Quantity) -> Lot {
+  proved require purchase < rows.size, units <= rows[purchase].quantity
+  claim result.is_from(rows) and result.purchase == purchase and result.units == units
+
   row = rows[purchase]
   value = row.amount.mul_div(units, row.quantity, :half_up)
     else panic("a lot has no more units than were bought")
@@ -25,9 +32,24 @@ pub fn Lot.new(rows: [Movement], purchase: Size, units: Quantity) -> Lot {
 }
 
 // Two bundles that are tied together, with their totals, and their oldest and newest ages.
-pub data Pair { older: Bundle, newer: Bundle, units: i128, cents: i128, first: Age, last: Age }
+pub type Pair {
+  pub readonly older: Bundle,
+  pub readonly newer: Bundle,
+  pub readonly units: i128,
+  pub readonly cents: i128,
+  pub readonly first: Age,
+  pub readonly last: Age,
+}
+  claim @units == @older.units() + @newer.units() and @older.units() > 0 and @newer.units() > 0
+  claim @cents == @older.cents() + @newer.cents() and @cents >= 0
+  claim @first == @older.first() and @last == @newer.last()
+  claim @first <= @older.last() < @newer.first() <= @last
 
 pub fn Pair.new(take older: Bundle, take newer: Bundle) -> Pair {
+  proved require older.last() < newer.first()
+  proved require older.units() + newer.units() <= i128.max_value()
+  proved require older.cents() + newer.cents() <= i128.max_value()
+
   Pair {
     units: older.units() + newer.units(),
     cents: older.cents() + newer.cents(),
@@ -36,6 +58,12 @@ pub fn Pair.new(take older: Bundle, take newer: Bundle) -> Pair {
     older,
     newer,
   }
+}
+
+// Returns the older bundle and the newer one.
+pub fn Pair.untie(take self) -> (Bundle, Bundle) {
+  Pair { older, newer, .. } = take self
+  (older, newer)
 }
 
 pub fn Bundle.units(self) -> i128 {

@@ -61,7 +61,7 @@ pub fn Movements.has_size(self, size: Size) -> Bool {
 
 // Returns the rows, or fails at the first that can't be part of the books at `closing`.
 pub fn Movements.rows(self, closing: Month) -> List<Movement> fails Problem {
-  claim if succeeds { @has_rows(result) }
+  claim if succeeds { @has_rows(result) and are_linked(result) }
   claim if fails problem { @has_problem(closing, problem) }
   claim if succeeds {
     every problem: Problem { not @has_problem(closing, problem) }
@@ -82,7 +82,18 @@ pub fn Movements.rows(self, closing: Month) -> List<Movement> fails Problem {
   }
 
   // This comes second, so that a return isn't blamed for a bad date in its original.
+  spec unlinked = rows
   for at, edit row in rows {
+    invariant every other, one in rows {
+      one == Movement { ..unlinked[other], original: one.original }
+    }
+
+    invariant every done in 0..at {
+      if is_return(@kinds[done]) {
+        @originals.get(done) == rows[done].original and @may_reverse(done, rows[done].original)
+      }
+    }
+
     if reversed_by(row.kind) is none { continue }
     row.original = @original_of(at) else fail :bad_original(at)
   }

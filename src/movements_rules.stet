@@ -14,9 +14,36 @@ pub spec fn Movements.has_problem(self, closing: Month, problem: Problem) -> Boo
     :bad_closing_month => not is_real_month(closing)
     :bad_date(row) => @dates.get(row) is some(date) and not is_real_date(date)
     :after_closing(row) => @dates.get(row) is some(date) and date / 100 > closing
-    :bad_quantity(row) => @quantities.get(row) is some(quantity) and quantity <= 0
+    :bad_quantity(row) => @quantities.get(row) is some(quantity)
+      and (quantity < 0 or (quantity == 0 and @kinds.get(row) is not some(:customer_return)))
     :negative_amount(row) => @amounts.get(row) is some(amount) and amount < 0
+    :bad_original(row) => @kinds.get(row) is some(:customer_return | :supplier_return)
+      and not (@originals.get(row) is some(original) and @may_reverse(row, original))
     else => false
+  }
+}
+
+spec fn Movements.may_reverse(self, row: Int, original: Int) -> Bool {
+  @has_size(@dates.size)
+    and 0 <= row < @dates.size
+    and 0 <= original < @dates.size
+    and (@kinds[row], @kinds[original]) is (:customer_return, :sale) | (:supplier_return, :purchase)
+    and @products[original] == @products[row]
+    and @dates[original] <= @dates[row]
+}
+
+pub spec fn is_return(kind: Kind) -> Bool { kind is :customer_return | :supplier_return }
+
+// Whether each return names a row that it may reverse.
+pub spec fn are_linked(rows: [Movement]) -> Bool {
+  every row in rows {
+    if is_return(row.kind) {
+      row.original < rows.size
+        and rows[row.original].kind
+          == (if row.kind is :customer_return { :sale } else { :purchase })
+        and rows[row.original].product == row.product
+        and rows[row.original].date <= row.date
+    }
   }
 }
 
@@ -28,6 +55,7 @@ pub spec fn Movements.has_rows(self, rows: [Movement]) -> Bool {
       and row.kind == @kinds[at]
       and row.quantity == @quantities[at]
       and row.amount == @amounts[at]
+      and (not is_return(row.kind) or @originals.get(at) == row.original)
   }
 }
 

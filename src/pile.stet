@@ -87,7 +87,7 @@ fn Pile.next_age(self) -> Age? {
 
 // Takes a bundle from the top that has no more than `most` units, and stops short of the age
 // `until`. If even the top lot doesn't, it takes as much of that as it may.
-fn Pile.pop_at_most(edit self, rows: [Movement], most: i128, until: Age) -> Bundle {
+fn Pile.pop_at_most(edit self, rows: [Movement], most: i128, until: i128) -> Bundle {
   loop {
     match take @pop() {
       :lot(lot) => {
@@ -106,7 +106,7 @@ fn Pile.pop_at_most(edit self, rows: [Movement], most: i128, until: Age) -> Bund
 
 // Puts the two halves of a pair on top.
 fn Pile.open(edit self, take pair: Pair) {
-  Pair { older, newer, .. } = take pair
+  (older, newer) = pair.untie()
   if @top is :oldest {
     @push(newer)
     @push(older)

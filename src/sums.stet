@@ -34,3 +34,8 @@ pub proof fn smaller_terms(small: [Int], large: [Int]) {
     smaller_terms(small[..small.size - 1], large[..large.size - 1])
   }
 }
+
+pub proof fn one_term(terms: [Int], only: Int) {
+  require 0 <= only < terms.size, every at, term in terms { at == only or term == 0 }
+  claim terms.sum() == terms[only]
+}
