@@ -72,7 +72,7 @@ fn place_in_day(rows: [Movement], at: Size) -> Int {
 fn match_product(rows: [Movement], turns: [Turn], returned_sales: Set<Size>, edit lines: [Line])
     fails Problem {
   // The stock has every purchase from the start, but a row can't reach those after its own date.
-  var stock = Pile(:oldest)
+  var stock = Pile(:oldest, rows)
   for turn in reverse turns {
     if turn.place == purchase_place { stock.add_purchase(rows, turn.at) }
   }
