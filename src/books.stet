@@ -1,7 +1,7 @@
 // What a caller's books come to, for claims to use. None of this is built.
 
 import ./costing { Row }
-import ./movements { Movements }
+import ./movements { Movements, is_return }
 import ./price_index { Series, has_month }
 import ./problem { Problem }
 
@@ -20,6 +20,11 @@ pub spec fn restated(movements: Movements, series: [Series], closing: Int) -> [R
       movements.dates[row] / 100,
       closing,
     ),
+    original: if is_return(movements.kinds[row]) {
+      movements.originals.get(row) else -1
+    } else {
+      0
+    },
   })
 }
 

@@ -1,5 +1,5 @@
-// What first in, first out means for each row, in exact numbers, for claims to use. None of this is
-// built, and it shares nothing with the code that matches sales.
+// What first in, first out means for each row of books without returns, in exact numbers, for
+// claims to use. None of this is built, and it shares nothing with the code that matches sales.
 //
 // Line up the units that a product's purchases brought in, oldest first, and likewise the units
 // that its sales took out. The nth unit that's sold is the nth that was bought.
@@ -11,7 +11,7 @@ import ./price_index { nearest }
 import ./sums
 
 // A movement in the closing month's money. Its numbers have no limit, so it can show an overflow.
-pub spec data Row { product: Int, date: Int, kind: Kind, quantity: Int, cents: Int }
+pub spec data Row { product: Int, date: Int, kind: Kind, quantity: Int, cents: Int, original: Int }
 
 // Whether two rows are of one product and kind, and `a` has the earlier date, or else is the
 // earlier row.

@@ -15,8 +15,8 @@ pub proof fn in_turn(rows: [Row], a: Int, b: Int) {
   prove ahead(rows, b)[a] - ahead(rows, a)[a] == rows[a].quantity
 }
 
-proof fn share_grows(row: Row, fewer: Int, more: Int) {
-  require row.quantity > 0, row.cents >= 0, 0 <= fewer <= more
+pub proof fn share_grows(row: Row, fewer: Int, more: Int) {
+  require row.cents >= 0, 0 <= fewer <= more
   claim share(row, fewer) <= share(row, more)
 }
 
