@@ -50,8 +50,9 @@ pub spec fn Bundle.units_of(self, rows: [Movement], at: Int) -> Int {
   @before(age_at(rows, at) + 1) - @before(age_at(rows, at))
 }
 
-pub spec fn Bundle.unit_column(self, rows: [Movement]) -> [Int] {
-  range_list(0, rows.size).map(at => @units_of(rows, at))
+// The units from each row that's older than an age, and 0 for the rest.
+pub spec fn Bundle.unit_column(self, rows: [Movement], age: Int) -> [Int] {
+  range_list(0, rows.size).map(at => if age_at(rows, at) < age { @units_of(rows, at) } else { 0 })
 }
 
 pub spec fn Bundle.cent_column(self, rows: [Movement]) -> [Int] {
@@ -59,30 +60,30 @@ pub spec fn Bundle.cent_column(self, rows: [Movement]) -> [Int] {
 }
 
 // A bundle's totals are those of what it has from each row.
-pub proof fn adds_up(bundle: Bundle, rows: [Movement]) {
+pub proof fn adds_up(bundle: Bundle, rows: [Movement], age: Int) {
   require bundle.is_from(rows), rows.size <= 1 << 56
   claim every at, row in rows { 0 <= bundle.units_of(rows, at) <= row.quantity }
-  claim bundle.unit_column(rows).sum() == bundle.units()
+  claim bundle.unit_column(rows, age).sum() == bundle.before(age)
   claim bundle.cent_column(rows).sum() == bundle.cents()
 
   match bundle {
     :lot(lot) => {
       prove every at in 0..rows.size { at == lot.purchase or bundle.units_of(rows, at) == 0 }
-      sums.one_term(bundle.unit_column(rows), lot.purchase)
+      sums.one_term(bundle.unit_column(rows, age), lot.purchase)
       sums.one_term(bundle.cent_column(rows), lot.purchase)
     }
     :pair(pair) => {
-      adds_up(pair.older, rows)
-      adds_up(pair.newer, rows)
+      adds_up(pair.older, rows, age)
+      adds_up(pair.newer, rows, age)
       prove every at in 0..rows.size {
         bundle.units_of(rows, at) == pair.older.units_of(rows, at) + pair.newer.units_of(rows, at)
           and (pair.older.units_of(rows, at) == 0 or pair.newer.units_of(rows, at) == 0)
       }
 
       sums.two_sums_add_up(
-        pair.older.unit_column(rows),
-        pair.newer.unit_column(rows),
-        bundle.unit_column(rows),
+        pair.older.unit_column(rows, age),
+        pair.newer.unit_column(rows, age),
+        bundle.unit_column(rows, age),
       )
       sums.two_sums_add_up(
         pair.older.cent_column(rows),

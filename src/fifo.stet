@@ -1,11 +1,16 @@
 // Matches each sale to the oldest purchases of its product: first in, first out. Returns move
 // goods the other way.
 
-import ./bundle { end_of }
+part fifo_rules, fifo_proofs
+
+import ./bundle { age_at, end_of, worth }
 import ./calendar { Date }
-import ./movements { Money, Movement, reversed_by }
-import ./pile { Pile }
+import ./costing { Row }
+import ./ledger
+import ./movements { Money, Movement, are_linked, is_return, reversed_by }
+import ./pile { Pile, is_bounded, nothing_before, totals_are_right }
 import ./problem { Problem }
+import ./sums
 
 // What matching has made of one row.
 pub data Line {
@@ -19,6 +24,17 @@ pub data Line {
 
 // Returns a line for each row. The rows' amounts should all be in the same month's money.
 pub fn match_movements(rows: [Movement]) -> List<Line> fails Problem {
+  proved require are_linked(rows)
+  claim if succeeds {
+    result.size == rows.size and every at, line in result { is_final(exact(rows), at, line) }
+  }
+
+  claim if fails problem {
+    ledger.is_good_before(exact(rows), culprit(exact(rows), problem))
+  }
+
+  claim terminates
+
   var lines = rows.map(row => unmatched_line(row))
   var returned_sales = Set<Size>()
   for row in rows {
@@ -26,8 +42,37 @@ pub fn match_movements(rows: [Movement]) -> List<Line> fails Problem {
   }
 
   order = in_turn(rows)
-  for turns in order.chunks_by(turn => turn.product) {
-    match_product(rows, turns, returned_sales, edit lines)
+  var start = 0
+  while start < order.size {
+    invariant 0 <= start <= order.size and lines.size == rows.size
+    invariant start == 0 or start == order.size or order[start - 1].product < order[start].product
+    invariant every at, row in rows {
+      if start == order.size or row.product < order[start].product {
+        is_final(exact(rows), at, lines[at])
+      } else {
+        lines[at] == unmatched_line(row)
+      }
+    }
+
+    decreases order.size - start
+
+    product = order[start].product
+    end = order.partition_point(turn => turn.product <= product)
+    turns = order[start..end]
+    prove start < end
+    prove are_in_order(rows, turns) and every turn in turns { turn.product == product }
+    prove every at, row in rows {
+      if row.product == product {
+        any turn in turns { turn.at == at }
+      }
+    }
+
+    prove every number, turn in turns { ledger.turn_of(exact(rows), turn.at) == number } by {
+      position_is_turn(rows, turns, product, number)
+    }
+
+    match_product(rows, product, turns, returned_sales, edit lines)
+    start = end
   }
 
   lines
@@ -49,6 +94,12 @@ fn Turn.new(rows: [Movement], at: Size) -> Turn {
 
 // Returns the rows' turns, by product, and then in the order that they count.
 fn in_turn(rows: [Movement]) -> List<Turn> {
+  proved require are_linked(rows)
+  claim are_in_order(rows, result)
+  claim every at in 0..rows.size {
+    any turn in result { turn.at == at }
+  }
+
   var turns = List.filled_by(rows.size, at => Turn(rows, at))
   turns.sort_by(turn => (turn.product, turn.date, turn.place))
   turns
@@ -69,20 +120,82 @@ fn place_in_day(rows: [Movement], at: Size) -> Int {
 }
 
 // Fills the lines of one product, which has these turns.
-fn match_product(rows: [Movement], turns: [Turn], returned_sales: Set<Size>, edit lines: [Line])
-    fails Problem {
-  // The stock has every purchase from the start, but a row can't reach those after its own date.
-  var stock = Pile(:oldest, rows)
-  for turn in reverse turns {
-    if turn.place == purchase_place { stock.add_purchase(rows, turn.at) }
+fn match_product(
+  rows: [Movement],
+  product: Int,
+  turns: [Turn],
+  returned_sales: Set<Size>,
+  edit lines: [Line],
+) fails Problem {
+  proved require are_linked(rows),
+    are_turns_of(rows, turns, product),
+    has_returned_sales(rows, returned_sales)
+  proved require lines.size == rows.size, turns.size <= rows.size
+  proved require every at, row in rows {
+    row.product != product or lines[at] == unmatched_line(row)
   }
+
+  claim if succeeds {
+    every at, row in rows {
+      if row.product == product {
+        is_final(exact(rows), at, lines[at])
+      } else {
+        lines[at] == (old lines)[at]
+      }
+    }
+  }
+
+  claim if fails problem {
+    at = culprit(exact(rows), problem)
+    at >= 0 and rows[at].product == product and every other in 0..rows.size {
+      if ledger.is_before(exact(rows), other, at) { ledger.is_good(exact(rows), other) }
+    }
+  }
+
+  var stock = all_purchases(rows, product, turns)
 
   // What each sale's customer still has. It's only kept for the sales that have returns.
   var sold = Map<Size, Pile>()
-  for turn in turns {
-    if turn.place == purchase_place { continue }
+  prove every at, row in rows { ledger.unreturned(exact(rows), at, 0) == row.quantity } by {
+    ledger.nothing_returned_yet(exact(rows), at, 0)
+  }
+
+  for number, turn in turns {
+    invariant is_stock_at(stock, rows, product, number)
+    invariant are_kept_at(sold, returned_sales, rows, product, number)
+    invariant every other, row in rows {
+      if row.product == product {
+        lines[other].returnable == ledger.unreturned(exact(rows), other, number)
+          and lines[other].stock_value == 0
+      } else {
+        lines[other] == (old lines)[other]
+      }
+    }
+
+    invariant every other, row in rows {
+      if ledger.is_done(exact(rows), product, number, other)
+          or (row.product == product and row.kind is :purchase) {
+        ledger.is_good(exact(rows), other)
+          and lines[other].cost.units == ledger.cost(exact(rows), other)
+      }
+    }
 
     at = turn.at
+    proof ledger.has_its_turn(exact(rows), at)
+    proof ledger.next_is_done(exact(rows), product, number)
+    proof ledger.next_unreturned(exact(rows), product, number)
+    if turn.place == purchase_place {
+      proof purchase_agrees(stock, rows, at)
+      proof others_are_kept(rows, at)
+      continue
+    }
+
+    prove every other in 0..rows.size {
+      if ledger.is_before(exact(rows), other, at) { ledger.is_good(exact(rows), other) }
+    } by {
+      ledger.compare_turns(exact(rows), other, at)
+    }
+
     row = rows[at]
     if reversed_by(row.kind) is not none {
       if row.quantity > lines[row.original].returnable { fail :too_many_returned(at) }
@@ -90,18 +203,10 @@ fn match_product(rows: [Movement], turns: [Turn], returned_sales: Set<Size>, edi
     }
 
     (units, cents) = (stock.units, stock.cents)
-    match row.kind {
-      :purchase => continue
-      :sale => {
-        taken = stock.take_oldest(rows, row.quantity, end_of(row.date))
-        if returned_sales.has(at) { sold[at] = taken }
-      }
-      :customer_return => stock.put_back(rows, edit sold[row.original], row.quantity)
-      :supplier_return => {
-        own = stock.take_purchase(rows, row.original, row.quantity)
-        _ = stock.take_oldest(rows, row.quantity - own, end_of(row.date))
-      }
-    }
+    proof is_bounded(stock)
+    move_goods(rows, at, returned_sales, edit stock, edit sold)
+    proof is_bounded(stock)
+    proof ledger.rise_has_sign(exact(rows), at)
 
     // A row is charged the change in the stock's value, so no cent is lost.
     moved = Money.units(Int.of((stock.cents - cents).abs()) else fail :overflow(at))
@@ -109,7 +214,160 @@ fn match_product(rows: [Movement], turns: [Turn], returned_sales: Set<Size>, edi
     lines[at].cost = if row.kind is :sale { moved } else { -moved }
   }
 
+  proof ledger.stays_put(exact(rows), product, turns.size, rows.size)
+  spec final = stock
+  prove every at, row in rows {
+    if row.product == product {
+      worth(row, final.units_of(at)) == ledger.stock_value(exact(rows), at)
+    } else {
+      final.units_of(at) == 0
+    }
+  }
+
+  value_stock(stock, edit lines)
+}
+
+// A product's stock has every purchase from the start. A row can't reach those after its own date.
+fn all_purchases(rows: [Movement], product: Int, turns: [Turn]) -> Pile {
+  proved require are_turns_of(rows, turns, product)
+  claim is_stock_at(result, rows, product, 0)
+
+  var stock = Pile(:oldest, rows)
+  for number, turn in reverse turns {
+    invariant stock.is_of(rows, :oldest)
+    invariant every at in 0..rows.size {
+      stock.units_of(at) == pending(exact(rows), product, number, at)
+    }
+
+    if turn.place == purchase_place {
+      prove every at in 0..rows.size {
+        age_at(rows, at) > age_at(rows, turn.at) or stock.units_of(at) == 0
+      } by {
+        if rows[at].product == product { ledger.compare_turns(exact(rows), turn.at, at) }
+      }
+
+      proof nothing_before(stock, age_at(rows, turn.at) + 1)
+      stock.add_purchase(rows, turn.at)
+    }
+  }
+
+  stock
+}
+
+// Moves a sale's or a return's units out of the stock or into it, or as many of them as are held.
+fn move_goods(
+  rows: [Movement],
+  at: Size,
+  returned_sales: Set<Size>,
+  edit stock: Pile,
+  edit sold: Map<Size, Pile>,
+) {
+  proved require are_linked(rows), has_returned_sales(rows, returned_sales)
+  proved require at < rows.size,
+    rows[at].kind is not :purchase,
+    not ledger.is_too_many(exact(rows), at)
+
+  spec product = rows[at].product
+  spec turn = ledger.turn_of(exact(rows), at)
+  proved require is_stock_at(stock, rows, product, turn),
+    are_kept_at(sold, returned_sales, rows, product, turn)
+  claim is_stock_at(stock, rows, product, turn + 1)
+  claim ledger.is_short(exact(rows), at)
+    or are_kept_at(sold, returned_sales, rows, product, turn + 1)
+  claim ledger.is_short(exact(rows), at)
+    == ((stock.units - old stock.units).abs() < rows[at].quantity)
+  claim stock.cents - old stock.cents == ledger.rise(exact(rows), at)
+
+  spec held = ledger.stock(exact(rows), product, turn)
+  proof ledger.has_its_turn(exact(rows), at)
+  proof ledger.all_have_turns(exact(rows))
+  proof ledger.next_is_done(exact(rows), product, turn)
+  proof ledger.next_unreturned(exact(rows), product, turn)
+  proof ledger.next_stock(exact(rows), product, turn)
+  proof ledger.stays_in_bounds(exact(rows), product, turn + 1)
+  proof others_are_kept(rows, at)
+
+  row = rows[at]
+  match row.kind {
+    :purchase => panic("a purchase is in the stock from the start")
+    :sale => {
+      proof reach_agrees(stock, rows, at, held)
+      proof oldest_agrees(stock, rows, product, turn, held, row.quantity)
+      proof ledger.nothing_returned_yet(exact(rows), at, turn + 1)
+      taken = stock.take_oldest(rows, row.quantity, end_of(row.date))
+      prove is_stock_at(stock, rows, product, turn + 1)
+      prove ledger.is_short(exact(rows), at) or is_kept_at(taken, rows, product, turn + 1, at)
+      if returned_sales.has(at) { sold[at] = taken }
+    }
+    :customer_return => {
+      edit taken = sold[row.original]
+      spec had = ledger.kept(exact(rows), product, turn, row.original)
+      spec keeps = taken.units - row.quantity
+      prove is_kept_at(taken, rows, product, turn, row.original)
+      prove shows(taken, rows, product, rows.size, had)
+      proof ledger.fits_back(exact(rows), product, turn, row.original)
+      proof ledger.stays_in_bounds(exact(rows), product, ledger.turn_of(exact(rows), row.original))
+      proof ledger.oldest_of_oldest(
+        exact(rows),
+        product,
+        ledger.stock(exact(rows), product, ledger.turn_of(exact(rows), row.original)),
+        taken.units,
+        keeps,
+      )
+      proof totals_are_right(taken, 1 << 121)
+      prove taken.unit_column(1 << 121) == had
+      prove had.sum() == taken.units
+      proof oldest_agrees(taken, rows, product, rows.size, had, keeps)
+      stock.put_back(rows, edit taken, row.quantity)
+      prove every other in 0..rows.size {
+        taken.units_of(other) == ledger.kept(exact(rows), product, turn + 1, row.original)[other]
+      }
+
+      prove is_stock_at(stock, rows, product, turn + 1)
+      prove is_kept_at(taken, rows, product, turn + 1, row.original)
+    }
+    :supplier_return => {
+      own = stock.take_purchase(rows, row.original, row.quantity)
+      spec rest = ledger.without_own(held, exact(rows)[at])
+      prove own == ledger.own_units(held, exact(rows)[at])
+      prove rest == held.with_item_at(row.original, held[row.original] - own)
+      prove shows(stock, rows, product, turn, rest)
+      proof reach_agrees(stock, rows, at, rest)
+      proof oldest_agrees(stock, rows, product, turn, rest, row.quantity - own)
+      _ = stock.take_oldest(rows, row.quantity - own, end_of(row.date))
+      prove is_stock_at(stock, rows, product, turn + 1)
+    }
+  }
+
+  proof rise_agrees(old stock, stock, rows, at)
+}
+
+// Gives each purchase's line the value of what the stock has left of it.
+fn value_stock(take stock: Pile, edit lines: [Line]) {
+  proved require stock.top is :oldest, lines.size == stock.rows.size
+  claim every at, line in lines {
+    if (old stock).units_of(at) == 0 {
+      line == (old lines)[at]
+    } else {
+      line == Line { ..(old lines)[at], stock_value: line.stock_value }
+        and line.stock_value.units == worth((old stock).rows[at], (old stock).units_of(at))
+    }
+  }
+
   while stock.units > 0 {
+    invariant stock.is_of((old stock).rows, :oldest)
+    invariant every at, line in lines {
+      if stock.units_of(at) == (old stock).units_of(at) {
+        line == (old lines)[at]
+      } else {
+        stock.units_of(at) == 0
+          and line == Line { ..(old lines)[at], stock_value: line.stock_value }
+          and line.stock_value.units == worth(stock.rows[at], (old stock).units_of(at))
+      }
+    }
+
+    decreases stock.units
+
     lot = stock.pop_lot()
     lines[lot.purchase].stock_value = lot.value
   }

@@ -322,3 +322,45 @@ proof fn less_is_worth_less(rows: [Row], product: Int, lower: Int, higher: Int) 
 
   sums.smaller_terms(values(rows, product, lower), values(rows, product, higher))
 }
+
+// What a customer has would fit back into its purchases.
+pub proof fn fits_back(rows: [Row], product: Int, turn: Int, sale: Int) {
+  require are_checked(rows), is_done(rows, product, turn, sale), rows[sale].kind is :sale
+  claim every at, row in rows {
+    stock(rows, product, turn)[at] + kept(rows, product, turn, sale)[at]
+      <= if is_done(rows, product, turn, at) { row.quantity } else { 0 }
+  } by {
+    units_are_somewhere(rows, product, turn, at)
+    all = with_customers(rows, product, turn, at)
+    sums.smaller_terms(all.map(_ => 0), all)
+    prove all[sale] <= all.sum()
+  }
+}
+
+pub proof fn oldest_of_oldest(rows: [Row], product: Int, held: [Int], more: Int, fewer: Int) {
+  require held.size == rows.size, every item in held { item >= 0 }, 0 <= fewer <= more
+  claim oldest(rows, product, oldest(rows, product, held, more), fewer)
+    == oldest(rows, product, held, fewer)
+
+  prove every at in 0..rows.size {
+    oldest(rows, product, oldest(rows, product, held, more), fewer)[at]
+      == oldest(rows, product, held, fewer)[at]
+  } by {
+    oldest_before(rows, product, held, more, turn_of(rows, at))
+  }
+}
+
+// Nothing happens once a product's rows are all done.
+pub proof fn stays_put(rows: [Row], product: Int, turn: Int, later: Int) {
+  require 0 <= turn <= later,
+    every at, row in rows { row.product != product or turn_of(rows, at) < turn }
+  claim stock(rows, product, later) == stock(rows, product, turn)
+  decreases later
+
+  if later > turn {
+    stays_put(rows, product, turn, later - 1)
+    prove stock(rows, product, later) == stock(rows, product, later - 1) by {
+      unfold stock(rows, product, later) 1
+    }
+  }
+}

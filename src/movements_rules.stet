@@ -55,7 +55,7 @@ pub spec fn Movements.has_rows(self, rows: [Movement]) -> Bool {
       and row.kind == @kinds[at]
       and row.quantity == @quantities[at]
       and row.amount == @amounts[at]
-      and (not is_return(row.kind) or @originals.get(at) == row.original)
+      and if is_return(row.kind) { @originals.get(at) == row.original } else { row.original == 0 }
   }
 }
 

@@ -77,16 +77,19 @@ spec fn Pile.has_lost(self, whole: Pile, bundle: Bundle) -> Bool {
     and every age: i128 { @before(age) == whole.before(age) - bundle.before(age) }
 }
 
-pub spec fn Pile.unit_column(self) -> [Int] { range_list(0, @rows.size).map(at => @units_of(at)) }
+// The units from each row that's older than an age, and 0 for the rest.
+pub spec fn Pile.unit_column(self, age: Int) -> [Int] {
+  range_list(0, @rows.size).map(at => if age_at(@rows, at) < age { @units_of(at) } else { 0 })
+}
 
 pub spec fn Pile.cent_column(self) -> [Int] {
   range_list(0, @rows.size).map(at => worth(@rows[at], @units_of(at)))
 }
 
 // A pile's totals are those of what it has from each row.
-pub proof fn totals_are_right(pile: Pile) {
+pub proof fn totals_are_right(pile: Pile, age: Int) {
   claim every at, row in pile.rows { 0 <= pile.units_of(at) <= row.quantity }
-  claim pile.unit_column().sum() == pile.units and pile.cent_column().sum() == pile.cents
+  claim pile.unit_column(age).sum() == pile.before(age) and pile.cent_column().sum() == pile.cents
   decreases pile.bundles.size
 
   if pile.bundles.last() is some(bundle) {
@@ -98,15 +101,19 @@ pub proof fn totals_are_right(pile: Pile) {
     prove cents >= 0 and cents + bundle.cents() == pile.cents
     prove are_stacked(below, pile.top)
     rest = Pile { ..pile, bundles: below, units, cents }
-    totals_are_right(rest)
-    adds_up(bundle, pile.rows)
+    totals_are_right(rest, age)
+    adds_up(bundle, pile.rows, age)
     prove rest.is_clear_of(bundle)
     prove every at in 0..pile.rows.size {
       pile.units_of(at) == rest.units_of(at) + bundle.units_of(pile.rows, at)
         and (rest.units_of(at) == 0 or bundle.units_of(pile.rows, at) == 0)
     }
 
-    sums.two_sums_add_up(rest.unit_column(), bundle.unit_column(pile.rows), pile.unit_column())
+    sums.two_sums_add_up(
+      rest.unit_column(age),
+      bundle.unit_column(pile.rows, age),
+      pile.unit_column(age),
+    )
     sums.two_sums_add_up(rest.cent_column(), bundle.cent_column(pile.rows), pile.cent_column())
   }
 }
@@ -115,8 +122,8 @@ pub proof fn totals_are_right(pile: Pile) {
 pub proof fn is_bounded(pile: Pile) {
   claim 0 <= pile.units <= 1 << 119 and 0 <= pile.cents <= 1 << 119
 
-  totals_are_right(pile)
-  sum_bounds(pile.unit_column(), units => units, 0, 1 << 63)
+  totals_are_right(pile, 1 << 121)
+  sum_bounds(pile.unit_column(1 << 121), units => units, 0, 1 << 63)
   sum_bounds(pile.cent_column(), cents => cents, 0, 1 << 63)
 }
 
@@ -124,7 +131,15 @@ proof fn bundle_is_bounded(bundle: Bundle, rows: [Movement]) {
   require bundle.is_from(rows), rows.size <= 1 << 56
   claim 0 < bundle.units() <= 1 << 119 and 0 <= bundle.cents() <= 1 << 119
 
-  adds_up(bundle, rows)
-  sum_bounds(bundle.unit_column(rows), units => units, 0, 1 << 63)
+  adds_up(bundle, rows, 1 << 121)
+  sum_bounds(bundle.unit_column(rows, 1 << 121), units => units, 0, 1 << 63)
   sum_bounds(bundle.cent_column(rows), cents => cents, 0, 1 << 63)
+}
+
+// A pile with nothing from the rows that are older than an age has nothing before it.
+pub proof fn nothing_before(pile: Pile, age: Int) {
+  require every at in 0..pile.rows.size { age_at(pile.rows, at) >= age or pile.units_of(at) == 0 }
+  claim pile.before(age) == 0
+
+  totals_are_right(pile, age)
 }
