@@ -20,48 +20,6 @@ pub proof fn share_grows(row: Row, fewer: Int, more: Int) {
   claim share(row, fewer) <= share(row, more)
 }
 
-pub proof fn cost_grows(rows: [Row], sale: Int, fewer: Int, more: Int) {
-  require are_valid(rows), 0 <= sale < rows.size, fewer <= more
-  claim cost(rows, sale, fewer) <= cost(rows, sale, more)
-
-  gone = ahead(rows, sale).sum()
-  before = values_left(rows, rows[sale].product, gone + fewer)
-  after = values_left(rows, rows[sale].product, gone + more)
-  prove every at in 0..rows.size { after[at] <= before[at] } by {
-    share_grows(rows[at], units_left(rows, at, gone + more), units_left(rows, at, gone + fewer))
-  }
-}
-
-// If a sale has been given `given` units, and its next ones are the first of the `left` that a
-// purchase still has, they cost just what that purchase loses.
-pub proof fn cost_of_next(
-  rows: [Row],
-  sale: Int,
-  given: Int,
-  purchase: Int,
-  left: Int,
-  units: Int,
-) {
-  require are_valid(rows), 0 <= sale < rows.size, 0 <= purchase < rows.size
-  require rows[purchase].kind is :purchase, rows[purchase].product == rows[sale].product
-  require 0 <= units <= left <= rows[purchase].quantity
-  require ahead(rows, sale).sum() + given
-    == ahead(rows, purchase).sum() + rows[purchase].quantity - left
-  claim cost(rows, sale, given + units) - cost(rows, sale, given)
-    == share(rows[purchase], left) - share(rows[purchase], left - units)
-
-  gone = ahead(rows, sale).sum() + given
-  before = values_left(rows, rows[sale].product, gone)
-  after = values_left(rows, rows[sale].product, gone + units)
-  prove every at in 0..rows.size { at == purchase or before[at] == after[at] } by {
-    if is_ahead(rows, at, purchase) { in_turn(rows, at, purchase) }
-    if is_ahead(rows, purchase, at) { in_turn(rows, purchase, at) }
-  }
-
-  prove after == before.with_item_at(purchase, after[purchase])
-  prove before.sum() - after.sum() == before[purchase] - after[purchase]
-}
-
 // Rounding never takes the cost of a unit past a whole number of cents.
 pub proof fn share_keeps_unit_cost(row: Row, left: Int, units: Int, low: Int, high: Int) {
   require row.quantity > 0, units >= 0, low * row.quantity <= row.cents <= high * row.quantity

@@ -4,10 +4,10 @@
 // A stock is a column of the units that are left of each row. Each product has its own turns,
 // counted from 0.
 
-part ledger_proofs
+part ledger_proofs, ledger_laws, ledger_without_returns
 
 import ./costing { Row, share }
-import ./movements { is_return }
+import ./movements { Kind, is_return }
 import ./sums
 
 // The four steps of a day. A customer return of the same day's sale goes with the sales.

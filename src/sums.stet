@@ -39,3 +39,12 @@ pub proof fn one_term(terms: [Int], only: Int) {
   require 0 <= only < terms.size, every at, term in terms { at == only or term == 0 }
   claim terms.sum() == terms[only]
 }
+
+pub proof fn scaled_terms(units: [Int], cents: [Int], low: Int, high: Int) {
+  require units.size == cents.size
+  require every at in 0..units.size { low * units[at] <= cents[at] <= high * units[at] }
+  claim low * units.sum() <= cents.sum() <= high * units.sum()
+  decreases units.size
+
+  if units.size > 0 { scaled_terms(units[1..], cents[1..], low, high) }
+}
