@@ -7,7 +7,8 @@ import ./src/books
 import ./src/calendar { Month, month_of }
 import ./src/costing
 import ./src/fifo
-import ./src/movements { Kind, Money, Movement, Movements }
+import ./src/ledger
+import ./src/movements { Kind, Money, Movement, Movements, are_linked, is_return }
 import ./src/price_index { Ratio, Series, has_month, is_factor, is_restated, restated_cents }
 import ./src/problem { Problem }
 
@@ -28,13 +29,29 @@ export fn restate(
   edit stock_values: [Money],
 ) fails Problem {
   spec exact = books.restated(movements, series, closing)
+  spec has_no_returns = every kind in movements.kinds { not is_return(kind) }
 
   // **No cent is lost or made up.**
   claim if succeeds {
     every product: Int {
       movements.total(restated_costs, product, :sale)
+          + movements.total(restated_costs, product, :customer_return)
           + movements.total(stock_values, product, :purchase)
         == movements.total(restated_costs, product, :purchase)
+          + movements.total(restated_costs, product, :supplier_return)
+    }
+  }
+
+  // **Nothing comes back that didn't go.**
+  claim if succeeds {
+    every row, quantity in movements.quantities { movements.returned(row) <= quantity }
+  }
+
+  claim if succeeds {
+    every turn: Size, at: Size {
+      if exact.get(at) is some(row) {
+        0 <= ledger.stock(exact, row.product, turn)[at] <= row.quantity
+      }
     }
   }
 
@@ -53,11 +70,11 @@ export fn restate(
   claim if fails :missing_month(month) { not has_month(series, month) }
 
   // **Right to the nearest cent.** A purchase has no margin, so this is its cost. For a sale, it's
-  // what the sale brought in.
+  // what the sale brought in, and for a return, it's the refund.
   claim if succeeds {
     every row, amount in movements.amounts {
       is_restated(
-        restated_costs[row].units + real_margins[row].units,
+        books.implied_amount(movements.kinds[row], restated_costs[row], real_margins[row]),
         amount.units,
         series,
         movements.dates[row] / 100,
@@ -72,7 +89,7 @@ export fn restate(
   claim if succeeds {
     every row, amount in movements.amounts {
       price_index.follows_own_series(
-        restated_costs[row].units + real_margins[row].units,
+        books.implied_amount(movements.kinds[row], restated_costs[row], real_margins[row]),
         amount.units,
         series,
         movements.dates[row] / 100,
@@ -87,21 +104,58 @@ export fn restate(
     }
   }
 
-  // **Only what's held can be sold,** and a sale is only called short if it is.
+  // **Each row moves the units that its turn calls for,** and a purchase keeps the value of the
+  // rest.
+  claim if succeeds { books.are_filled(exact, restated_costs, stock_values) }
+
+  // No sale or return counts a unit as worth less than the cheapest that had been bought by its
+  // date, or more than the dearest. This doesn't rest on the rule above, so it would catch a
+  // mistake there.
+  claim if succeeds {
+    every at, row in exact {
+      every low: Int, high: Int {
+        if row.kind is not :purchase and costing.has_unit_costs(exact, row, low, high) {
+          low * row.quantity <= restated_costs[at].units.abs() <= high * row.quantity
+        }
+      }
+    }
+  }
+
+  // Only a return's cost is negative, and no stock is worth less than nothing or more than it cost.
+  claim if succeeds {
+    every row, value in stock_values {
+      if is_return(movements.kinds[row]) {
+        restated_costs[row] <= 0
+      } else {
+        0 <= value <= restated_costs[row]
+      }
+    }
+  }
+
+  // **Only what's held can be sold or sent back.**
   claim if succeeds {
     every product: Int, date: Int { movements.held(product, date) >= 0 }
   }
 
-  claim if fails :not_held(row) {
+  // Of several rows that are short or return too many, the one that's named is the first in turn of
+  // the lowest product.
+  claim if fails :not_held(row) | :too_many_returned(row) { ledger.is_good_before(exact, row) }
+
+  // Without returns, a sale is only called short if its day ends below zero, and it's the first
+  // whose last unit hadn't been bought.
+  claim if has_no_returns and fails :not_held(row) {
     movements.kinds[row] is :sale
       and movements.held(movements.products[row], movements.dates[row]) < 0
   }
 
-  // Of several short sales, the one that's named is the earliest of the lowest product.
-  claim if fails :not_held(row) { costing.is_first_unfilled(exact, row) }
+  claim if has_no_returns and fails :not_held(row) { costing.is_first_unfilled(exact, row) }
+  claim if has_no_returns and succeeds {
+    every at in 0..exact.size { not costing.is_unfilled(exact, at) }
+  }
 
-  // **Oldest first.** Nothing is taken from a purchase while an older one has any value left.
-  claim if succeeds {
+  // **Oldest first.** Without returns, nothing is taken from a purchase while an older one has any
+  // value left.
+  claim if has_no_returns and succeeds {
     every older in 0..stock_values.size {
       every newer in 0..stock_values.size {
         if movements.is_older_purchase(older, newer) {
@@ -111,32 +165,21 @@ export fn restate(
     }
   }
 
-  // **A sale costs what its own units did,** and a purchase keeps the value of its unsold ones.
-  claim if succeeds {
+  // **A sale costs what its own units did.** Without returns, the nth that's sold is the nth that
+  // was bought, and that cost is the only one that can overflow.
+  claim if has_no_returns and succeeds {
     every at, row in exact {
-      match row.kind {
-        :purchase => stock_values[at].units == costing.stock_value(exact, at)
-        :sale => restated_costs[at].units == costing.cost(exact, at, row.quantity)
-        else => true
+      if row.kind is :purchase {
+        stock_values[at].units == costing.stock_value(exact, at)
+      } else {
+        restated_costs[at].units == costing.cost(exact, at, row.quantity)
       }
     }
   }
 
-  // No sale is charged less for a unit than the cheapest that had been bought by its date, or more
-  // than the dearest. This doesn't rest on the rule above, so it would catch a mistake there.
-  claim if succeeds {
-    every at, row in exact {
-      every low: Int, high: Int {
-        if row.kind is :sale and costing.has_unit_costs(exact, row, low, high) {
-          low * row.quantity <= restated_costs[at].units <= high * row.quantity
-        }
-      }
-    }
-  }
-
-  // No cost is negative, and no stock is worth less than nothing or more than it cost.
-  claim if succeeds {
-    every row, value in stock_values { 0 <= value <= restated_costs[row] }
+  claim if has_no_returns and fails :overflow(at) {
+    exact[at].cents >= 1 << 63
+      or (exact[at].kind is :sale and costing.cost(exact, at, exact[at].quantity) >= 1 << 63)
   }
 
   // **Good books are accepted, and bad ones aren't.** A refusal names a problem that's really
@@ -160,6 +203,10 @@ export fn restate(
   }
 
   rows = in_closing_money(movements.rows(closing), series, closing)
+  prove exact == fifo.exact(rows)
+  prove are_linked(rows)
+    and ledger.are_checked(exact)
+    and has_no_returns == ledger.has_no_returns(exact)
   prove every at, row in rows {
     row.kind == movements.kinds[at]
       and row.product == movements.products[at]
@@ -184,7 +231,32 @@ export fn restate(
     )
   }
 
+  prove every product: Int, date: Int {
+    movements.changes(product, date) == ledger.changes(exact, product, date)
+  }
+
+  prove every at, row in exact {
+    if has_no_returns and row.kind is :sale and ledger.is_good_before(exact, at) {
+      0 <= ledger.cost(exact, at) <= costing.cost(exact, at, row.quantity)
+        and (not ledger.is_short(exact, at)
+          or (costing.is_first_unfilled(exact, at) and movements.held(row.product, row.date) < 0))
+    }
+  } by {
+    ledger.sale_agrees(exact, at)
+    if ledger.is_short(exact, at) { ledger.first_short_agrees(exact, at) }
+  }
+
   lines = fifo.match_movements(rows)
+  prove ledger.are_good(exact)
+  prove every at, line in lines {
+    (if is_return(rows[at].kind) {
+      -Int.max_value() <= line.cost.units <= 0
+    } else {
+      line.cost >= 0
+    }) and 0 <= line.stock_value <= if rows[at].kind is :purchase { line.cost } else { 0 }
+  } by {
+    books.figures_are_in_range(exact, at)
+  }
 
   // Nothing can fail from here on.
   for at, line in lines {
@@ -198,10 +270,28 @@ export fn restate(
     real_margins[at] = margin(rows[at], line.cost)
     stock_values[at] = line.stock_value
   }
+
+  prove books.are_filled(exact, restated_costs, stock_values)
+  proof books.laws_hold(exact)
+  prove every row in 0..exact.size {
+    movements.returns_against(row) == ledger.returns_against(exact, row)
+  }
+
+  prove every product: Int {
+    movements.total(restated_costs, product, :sale)
+        + movements.total(restated_costs, product, :customer_return)
+        + movements.total(stock_values, product, :purchase)
+      == movements.total(restated_costs, product, :purchase)
+        + movements.total(restated_costs, product, :supplier_return)
+  } by {
+    books.columns_balance(movements, exact, restated_costs, stock_values, product)
+  }
 }
 
 // A return's cost is minus the value of the goods that came back or went back.
 fn margin(row: Movement, cost: Money) -> Money {
+  proved require if is_return(row.kind) { -Int.max_value() <= cost.units <= 0 } else { cost >= 0 }
+
   match row.kind {
     :purchase => 0
     :sale => row.amount - cost

@@ -1,9 +1,13 @@
 // What a caller's books come to, for claims to use. None of this is built.
 
+part books_proofs
+
 import ./costing { Row }
-import ./movements { Movements, is_return }
+import ./ledger
+import ./movements { Kind, Money, Movements, is_return }
 import ./price_index { Series, has_month }
 import ./problem { Problem }
+import ./sums
 
 // The movements in the closing month's money.
 pub spec fn restated(movements: Movements, series: [Series], closing: Int) -> [Row] {
@@ -28,6 +32,15 @@ pub spec fn restated(movements: Movements, series: [Series], closing: Int) -> [R
   })
 }
 
+// What a row's figures say was paid, received or refunded.
+pub spec fn implied_amount(kind: Kind, cost: Money, margin: Money) -> Int {
+  match kind {
+    :purchase | :sale => cost.units + margin.units
+    :customer_return => -cost.units - margin.units
+    :supplier_return => margin.units - cost.units
+  }
+}
+
 // Whether the books really have this problem, at the row, series or month that it names.
 pub spec fn has_problem(
   movements: Movements,
@@ -39,10 +52,10 @@ pub spec fn has_problem(
   match problem {
     :missing_month(month) => not has_month(series, month)
       and (month == closing or any date in movements.dates { date / 100 == month })
-    :not_held(at) => costing.is_unfilled(rows, at)
-    :overflow(at) => rows.get(at) is some(row)
-      and (row.cents >= 1 << 63
-        or (row.kind is :sale and costing.cost(rows, at, row.quantity) >= 1 << 63))
+    :not_held(at) => ledger.is_short(rows, at)
+    :too_many_returned(at) => ledger.is_too_many(rows, at)
+    :overflow(at) =>
+      rows.get(at) is some(row) and (row.cents >= 1 << 63 or ledger.moves_too_much(rows, at))
     else => movements.has_problem(closing, problem) or price_index.has_problem(series, problem)
   }
 }

@@ -88,6 +88,8 @@ fn unmatched_line(row: Movement) -> Line {
 data Turn { at: Size, product: Int, date: Date, place: Int }
 
 fn Turn.new(rows: [Movement], at: Size) -> Turn {
+  proved require at < rows.size, are_linked(rows)
+
   row = rows[at]
   Turn { at, product: row.product, date: row.date, place: place_in_day(rows, at) }
 }
@@ -109,6 +111,8 @@ const purchase_place = -2
 
 // A date has no time of day, so this orders one day's rows. Those that tie go by row.
 fn place_in_day(rows: [Movement], at: Size) -> Int {
+  proved require at < rows.size, are_linked(rows)
+
   row = rows[at]
   match row.kind {
     :purchase => purchase_place

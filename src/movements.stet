@@ -103,6 +103,8 @@ pub fn Movements.rows(self, closing: Month) -> List<Movement> fails Problem {
 
 // Returns the row that a return names, if it can reverse that one.
 fn Movements.original_of(self, row: Size) -> Size? {
+  proved require @has_size(@kinds.size), row < @kinds.size
+
   original = try Size.of(try @originals.get(row))
   can_reverse = original < @kinds.size
     and @kinds[original] == reversed_by(@kinds[row])

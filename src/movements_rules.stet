@@ -71,7 +71,7 @@ pub spec fn Movements.is_older_purchase(self, a: Int, b: Int) -> Bool {
     and (@dates[a] < @dates[b] or (@dates[a] == @dates[b] and a < b))
 }
 
-// The cents in a column, over one product's purchases or over its sales.
+// The cents in a column, over one product's rows of one kind.
 pub spec fn Movements.total(self, column: [Money], product: Int, kind: Kind) -> Int {
   @cents_of(column, product, kind).sum()
 }
@@ -83,7 +83,7 @@ pub spec fn Movements.cents_of(self, column: [Money], product: Int, kind: Kind) 
   })
 }
 
-// The units of a product that were bought up to the end of a day, less those that were sold.
+// The units of a product that came in up to the end of a day, less those that went out.
 pub spec fn Movements.held(self, product: Int, date: Date) -> Int { @changes(product, date).sum() }
 
 pub spec fn Movements.changes(self, product: Int, date: Date) -> [Int] {
@@ -91,6 +91,19 @@ pub spec fn Movements.changes(self, product: Int, date: Date) -> [Int] {
 
   range_list(0, @dates.size).map(row => {
     if @products[row] != product or @dates[row] > date { return 0 }
-    if @kinds[row] is :purchase { @quantities[row] } else { -@quantities[row] }
+    if @kinds[row] is :purchase | :customer_return { @quantities[row] } else { -@quantities[row] }
+  })
+}
+
+// The units that have been returned against a row.
+pub spec fn Movements.returned(self, original: Int) -> Int { @returns_against(original).sum() }
+
+pub spec fn Movements.returns_against(self, original: Int) -> [Int] {
+  range_list(0, @quantities.size).map(row => {
+    is_against = @kinds.get(row) is some(kind)
+      and is_return(kind)
+      and @originals.get(row) is some(named)
+      and named == original
+    if is_against { @quantities[row] } else { 0 }
   })
 }

@@ -48,8 +48,8 @@ pub fn Pile.add_purchase(edit self, rows: [Movement], purchase: Size) {
 }
 
 // Takes a stock's oldest units, until it has `most` or has reached the age `until`.
-pub fn Pile.take_oldest(edit self, rows: [Movement], most: i128, until: Age) -> Pile {
-  proved require @is_of(rows, :oldest), most >= 0
+pub fn Pile.take_oldest(edit self, rows: [Movement], most: i128, until: i128) -> Pile {
+  proved require @is_of(rows, :oldest), most >= 0, -(1 << 121) <= until <= 1 << 121
   claim @is_of(rows, :oldest) and result.is_of(rows, :newest)
   claim result.units == min(most, (old self).before(until)) and @units == old @units - result.units
   claim every age: i128 {
@@ -284,7 +284,9 @@ fn Pile.pop(edit self) -> Bundle {
   claim @has_lost(old self, result) and @is_clear_of(result)
   claim @bundles.size == old @bundles.size - 1 and result.units() == (old self).top_units()
 
+  proof is_bounded(self)
   bundle = @bundles.pop() else panic("the pile isn't empty")
+  proof bundle_is_bounded(bundle, @rows)
   @units -= bundle.units()
   @cents -= bundle.cents()
   bundle
