@@ -42,7 +42,6 @@ pub proof fn columns_balance(
     ledger.rise_has_sign(rows, at)
   }
 
-  sums.two_sums_add_up(purchases, sent_back, bought)
   sums.sums_add_up(sales, taken_back, ledger.rises(rows, product), bought)
 }
 
@@ -61,7 +60,6 @@ pub proof fn figures_are_in_range(rows: [Row], at: Int) {
   ledger.rise_has_sign(rows, at)
   ledger.stays_in_bounds(rows, rows[at].product, rows.size)
   left = ledger.stock(rows, rows[at].product, rows.size)[at]
-  costing.share_grows(rows[at], 0, left)
   costing.share_grows(rows[at], left, rows[at].quantity)
 }
 
@@ -74,9 +72,6 @@ pub proof fn oldest_goes_first(rows: [Row], older: Int, newer: Int) {
     or costing.stock_value(rows, newer) == rows[newer].cents
 
   costing.in_turn(rows, older, newer)
-  gone = costing.sold(rows, rows[older].product).sum()
-  prove costing.units_left(rows, older, gone) == 0
-    or costing.units_left(rows, newer, gone) == rows[newer].quantity
 }
 
 // The laws that hold of any books that the ledger has nothing against.

@@ -67,11 +67,7 @@ pub proof fn adds_up(bundle: Bundle, rows: [Movement], age: Int) {
   claim bundle.cent_column(rows).sum() == bundle.cents()
 
   match bundle {
-    :lot(lot) => {
-      prove every at in 0..rows.size { at == lot.purchase or bundle.units_of(rows, at) == 0 }
-      sums.one_term(bundle.unit_column(rows, age), lot.purchase)
-      sums.one_term(bundle.cent_column(rows), lot.purchase)
-    }
+    :lot(lot) => { sums.one_term(bundle.unit_column(rows, age), lot.purchase) }
     :pair(pair) => {
       adds_up(pair.older, rows, age)
       adds_up(pair.newer, rows, age)

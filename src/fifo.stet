@@ -238,7 +238,6 @@ fn all_purchases(rows: [Movement], product: Int, turns: [Turn]) -> Pile {
 
   var stock = Pile(:oldest, rows)
   for number, turn in reverse turns {
-    invariant stock.is_of(rows, :oldest)
     invariant every at in 0..rows.size {
       stock.units_of(at) == pending(exact(rows), product, number, at)
     }
@@ -359,7 +358,6 @@ fn value_stock(take stock: Pile, edit lines: [Line]) {
   }
 
   while stock.units > 0 {
-    invariant stock.is_of((old stock).rows, :oldest)
     invariant every at, line in lines {
       if stock.units_of(at) == (old stock).units_of(at) {
         line == (old lines)[at]

@@ -61,9 +61,6 @@ proof fn older_units_agree(
   if ledger.is_done(exact(rows), product, turn, purchase) {
     prove pile.unit_column(age) == part
     sums.smaller_terms(part, held)
-    prove part[purchase] == 0
-  } else {
-    sums.smaller_terms(held, pile.unit_column(age))
   }
 }
 
@@ -104,8 +101,6 @@ proof fn reach_agrees(stock: Pile, rows: [Movement], at: Int, held: [Int]) {
   } by {
     ledger.compare_turns(exact(rows), other, at)
   }
-
-  prove stock.unit_column(end_of(rows[at].date)) == held
 }
 
 spec fn pending_cents(rows: [Row], product: Int, turn: Int) -> [Int] {

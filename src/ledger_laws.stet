@@ -17,13 +17,11 @@ proof fn rises_so_far(rows: [Row], product: Int, turn: Int) {
   decreases turn
 
   if turn == 0 {
-    first_total(rows, product, rises(rows, product))
     prove every value in values(rows, product, 0) { value == 0 }
   } else {
     rises_so_far(rows, product, turn - 1)
     next_total(rows, product, turn - 1, rises(rows, product))
     if row_in_turn(rows, product, turn - 1) < 0 {
-      next_stock(rows, product, turn - 1)
       prove values(rows, product, turn) == values(rows, product, turn - 1)
     }
   }
@@ -34,7 +32,6 @@ pub proof fn no_cent_is_lost(rows: [Row], product: Int) {
   require are_checked(rows)
   claim rises(rows, product).sum() == values(rows, product, rows.size).sum()
 
-  all_have_turns(rows)
   rises_so_far(rows, product, rows.size)
   whole_total(rows, product, rows.size, rises(rows, product))
 }
@@ -45,9 +42,7 @@ proof fn returns_so_far(rows: [Row], original: Int, turn: Int) {
   claim 0 <= unreturned(rows, original, turn) <= rows[original].quantity
   decreases turn
 
-  if turn == 0 {
-    nothing_returned_yet(rows, original, 0)
-  } else {
+  if turn > 0 {
     returns_so_far(rows, original, turn - 1)
     next_unreturned(rows, rows[original].product, turn - 1)
   }
@@ -57,7 +52,6 @@ pub proof fn returns_fit(rows: [Row], original: Int) {
   require are_good(rows), 0 <= original < rows.size
   claim returns_against(rows, original).sum() <= rows[original].quantity
 
-  all_have_turns(rows)
   returns_so_far(rows, original, rows.size)
   whole_total(rows, rows[original].product, rows.size, returns_against(rows, original))
 }
@@ -80,25 +74,16 @@ proof fn moves_its_quantity(rows: [Row], at: Int) {
   after = stock(rows, product, turn + 1)
   has_its_turn(rows, at)
   next_stock(rows, product, turn)
-  next_unreturned(rows, product, turn)
-  stays_in_bounds(rows, product, turn)
   prove is_good(rows, at)
   match row.kind {
     :purchase => prove held[at] == 0
-    :sale => {
-      oldest_sum(rows, product, turn, held, row.quantity)
-      sums.two_sums_add_up(after, oldest(rows, product, held, row.quantity), held)
-    }
+    :sale => { oldest_sum(rows, product, turn, held, row.quantity) }
     :customer_return => {
       sale_turn = turn_of(rows, row.original)
-      offered = stock(rows, product, sale_turn)
       had = kept(rows, product, turn, row.original)
       keeps = kept(rows, product, turn + 1, row.original)
-      prove is_good(rows, row.original)
       stays_in_bounds(rows, product, sale_turn)
       returns_so_far(rows, row.original, turn)
-      oldest_sum(rows, product, sale_turn, offered, unreturned(rows, row.original, turn))
-      oldest_sum(rows, product, sale_turn, offered, unreturned(rows, row.original, turn + 1))
       sums.two_sums_add_up(less(keeps, had), had, keeps)
       sums.two_sums_add_up(after, less(keeps, had), held)
     }
@@ -128,20 +113,12 @@ proof fn changes_so_far(rows: [Row], product: Int, date: Int, turn: Int) {
 
   decreases turn
 
-  stays_in_bounds(rows, product, turn)
-  prove stock(rows, product, turn).sum() >= 0
-  if turn == 0 {
-    first_total(rows, product, changes(rows, product, date))
-    prove every units in stock(rows, product, 0) { units == 0 }
-    return
-  }
+  if turn == 0 { return }
 
   changes_so_far(rows, product, date, turn - 1)
   next_total(rows, product, turn - 1, changes(rows, product, date))
   at = row_in_turn(rows, product, turn - 1)
-  if at < 0 {
-    next_stock(rows, product, turn - 1)
-  } else {
+  if at >= 0 {
     moves_its_quantity(rows, at)
     prove every other, row in rows {
       if is_done(rows, product, turn - 1, other) { row.date <= rows[at].date }

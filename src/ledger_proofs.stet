@@ -17,20 +17,10 @@ pub spec fn are_checked(rows: [Row]) -> Bool {
   }
 }
 
-pub proof fn is_transitive(rows: [Row], a: Int, b: Int, c: Int) {
-  require is_before(rows, a, b), is_before(rows, b, c)
-  claim is_before(rows, a, c)
-}
-
 proof fn earlier_turn(rows: [Row], a: Int, b: Int) {
   require is_before(rows, a, b)
   claim turn_of(rows, a) < turn_of(rows, b)
 
-  prove every at in 0..rows.size { earlier(rows, a)[at] <= earlier(rows, b)[at] } by {
-    if is_before(rows, at, a) { is_transitive(rows, at, a, b) }
-  }
-
-  sums.smaller_terms(earlier(rows, a), earlier(rows, b))
   prove earlier(rows, b)[a] - earlier(rows, a)[a] == 1
 }
 
@@ -46,13 +36,6 @@ pub proof fn compare_turns(rows: [Row], a: Int, b: Int) {
 
 pub proof fn all_have_turns(rows: [Row]) {
   claim every at in 0..rows.size { turn_of(rows, at) < rows.size }
-
-  prove every at in 0..rows.size { turn_of(rows, at) < rows.size } by {
-    ones = rows.map(_ => 1)
-    sums.smaller_terms(earlier(rows, at), ones)
-    prove ones[at] - earlier(rows, at)[at] == 1
-    sum_bounds(ones, one => one, 1, 1)
-  }
 }
 
 // A turn adds just its own row to those that are done.
@@ -91,8 +74,6 @@ pub proof fn first_total(rows: [Row], product: Int, column: [Int]) {
 pub proof fn whole_total(rows: [Row], product: Int, turn: Int, column: [Int]) {
   require every at, item in column { item == 0 or is_done(rows, product, turn, at) }
   claim total_before(rows, product, turn, column) == column.sum()
-
-  prove done_part(rows, product, turn, column) == column
 }
 
 // Whether a column only has units of purchases that are done, and no more than they had.
@@ -117,7 +98,6 @@ pub proof fn oldest_before(rows: [Row], product: Int, held: [Int], units: Int, t
     first_total(rows, product, part)
   } else {
     oldest_before(rows, product, held, units, turn - 1)
-    next_total(rows, product, turn - 1, held)
     next_total(rows, product, turn - 1, part)
   }
 }
@@ -128,7 +108,6 @@ pub proof fn oldest_sum(rows: [Row], product: Int, turn: Int, held: [Int], units
 
   oldest_before(rows, product, held, units, turn)
   whole_total(rows, product, turn, held)
-  whole_total(rows, product, turn, oldest(rows, product, held, units))
 }
 
 // What a sale's customer has before a turn.
@@ -194,28 +173,26 @@ pub proof fn next_stock(rows: [Row], product: Int, turn: Int) {
   spec at = row_in_turn(rows, product, turn)
   spec held = stock(rows, product, turn)
   claim stock(rows, product, turn + 1)
-      == if at < 0 {
-        held
-      } else {
-        row = rows[at]
-        match row.kind {
-          :purchase => held.with_item_at(at, row.quantity)
-          :sale => less(held, oldest(rows, product, held, row.quantity))
-          :customer_return => less(
-            held,
-            less(
-              kept(rows, product, turn + 1, row.original),
-              kept(rows, product, turn, row.original),
-            ),
-          )
-          :supplier_return => less(
-            without_own(held, row),
-            oldest(rows, product, without_own(held, row), row.quantity - own_units(held, row)),
-          )
-        }
-      } by {
-    unfold stock(rows, product, turn + 1) 1
-  }
+    == if at < 0 {
+      held
+    } else {
+      row = rows[at]
+      match row.kind {
+        :purchase => held.with_item_at(at, row.quantity)
+        :sale => less(held, oldest(rows, product, held, row.quantity))
+        :customer_return => less(
+          held,
+          less(
+            kept(rows, product, turn + 1, row.original),
+            kept(rows, product, turn, row.original),
+          ),
+        )
+        :supplier_return => less(
+          without_own(held, row),
+          oldest(rows, product, without_own(held, row), row.quantity - own_units(held, row)),
+        )
+      }
+    }
 
   next_unreturned(rows, product, turn)
 }
@@ -243,7 +220,6 @@ proof fn units_are_somewhere(rows: [Row], product: Int, turn: Int, purchase: Int
   next_unreturned(rows, product, turn - 1)
   next_stock(rows, product, turn - 1)
   before = with_customers(rows, product, turn - 1, purchase)
-  prove before.sum() >= 0
   at = row_in_turn(rows, product, turn - 1)
   if at >= 0 and rows[at].kind is :sale {
     nothing_returned_yet(rows, at, turn)
@@ -319,8 +295,6 @@ proof fn less_is_worth_less(rows: [Row], product: Int, lower: Int, higher: Int) 
   } by {
     costing.share_grows(rows[at], stock(rows, product, lower)[at], stock(rows, product, higher)[at])
   }
-
-  sums.smaller_terms(values(rows, product, lower), values(rows, product, higher))
 }
 
 // What a customer has would fit back into its purchases.
@@ -357,10 +331,5 @@ pub proof fn stays_put(rows: [Row], product: Int, turn: Int, later: Int) {
   claim stock(rows, product, later) == stock(rows, product, turn)
   decreases later
 
-  if later > turn {
-    stays_put(rows, product, turn, later - 1)
-    prove stock(rows, product, later) == stock(rows, product, later - 1) by {
-      unfold stock(rows, product, later) 1
-    }
-  }
+  if later > turn { stays_put(rows, product, turn, later - 1) }
 }

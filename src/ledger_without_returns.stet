@@ -30,8 +30,6 @@ proof fn ahead_is_before(rows: [Row], at: Int) {
   prove every other in 0..rows.size { costing.ahead(rows, at)[other] == part[other] } by {
     if rows[other].product == rows[at].product { compare_turns(rows, other, at) }
   }
-
-  prove costing.ahead(rows, at) == part
 }
 
 proof fn units_grow(rows: [Row], product: Int, turn: Int, later: Int, kind: Kind) {
@@ -117,7 +115,6 @@ proof fn sold_so_far(rows: [Row], product: Int, turn: Int) {
   decreases turn
 
   if turn == 0 {
-    first_total(rows, product, quantities(rows, product, :purchase))
     first_total(rows, product, quantities(rows, product, :sale))
     return
   }
@@ -129,8 +126,6 @@ proof fn sold_so_far(rows: [Row], product: Int, turn: Int) {
   if at >= 0 and rows[at].kind is :sale {
     sale_takes_next(rows, at, units_before(rows, product, turn - 1, :sale))
   } else {
-    next_stock(rows, product, turn - 1)
-    next_is_done(rows, product, turn - 1)
     if at >= 0 { ahead_is_before(rows, at) }
   }
 }

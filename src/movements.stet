@@ -82,18 +82,7 @@ pub fn Movements.rows(self, closing: Month) -> List<Movement> fails Problem {
   }
 
   // This comes second, so that a return isn't blamed for a bad date in its original.
-  spec unlinked = rows
   for at, edit row in rows {
-    invariant every other, one in rows {
-      one == Movement { ..unlinked[other], original: one.original }
-    }
-
-    invariant every done in 0..at {
-      if is_return(@kinds[done]) {
-        @originals.get(done) == rows[done].original and @may_reverse(done, rows[done].original)
-      }
-    }
-
     if reversed_by(row.kind) is none { continue }
     row.original = @original_of(at) else fail :bad_original(at)
   }

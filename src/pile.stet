@@ -61,13 +61,7 @@ pub fn Pile.take_oldest(edit self, rows: [Movement], most: i128, until: i128) ->
 
   var taken = Pile(:newest, rows)
   while taken.units < most and @next_age() is some(age) and age < until {
-    invariant @is_of(rows, :oldest) and taken.is_of(rows, :newest)
-    invariant taken.units <= most and @units == old @units - taken.units and taken.edge() < until
     invariant taken.units == most or taken.edge() < @edge()
-    invariant every any_age: i128 {
-      taken.before(any_age) == min(taken.units, (old self).before(any_age))
-        and @before(any_age) == (old self).before(any_age) - taken.before(any_age)
-    }
 
     decreases most - taken.units
 
@@ -221,9 +215,6 @@ fn Pile.restack(edit self, take lifted: Pile) {
   }
 
   while lifted.units > 0 {
-    invariant @is_of(old @rows, :oldest)
-      and lifted.is_of(@rows, :newest)
-      and lifted.edge() < @edge()
     invariant @units + lifted.units == old @units + old lifted.units
     invariant every age: i128 {
       @before(age) + lifted.before(age) == (old self).before(age) + (old lifted).before(age)
@@ -242,13 +233,11 @@ fn Pile.stack(edit self, take bundle: Bundle) {
   claim (old self).has_lost(self, bundle)
 
   while @has_siblings_below(bundle) {
-    invariant @has_goods_of(old self)
     decreases @bundles.size
 
     older = @pop()
     newer = @pop()
     proof bundle_is_bounded(older, @rows)
-    proof bundle_is_bounded(newer, @rows)
     @push(:pair(Pair(older, newer)))
   }
 

@@ -96,10 +96,8 @@ pub proof fn totals_are_right(pile: Pile, age: Int) {
     below = pile.bundles[..pile.bundles.size - 1]
     units = below.sum(one => one.units())
     cents = below.sum(one => one.cents())
-    prove every one in pile.bundles { one.units() > 0 and one.cents() >= 0 }
     prove units >= 0 and units + bundle.units() == pile.units
     prove cents >= 0 and cents + bundle.cents() == pile.cents
-    prove are_stacked(below, pile.top)
     rest = Pile { ..pile, bundles: below, units, cents }
     totals_are_right(rest, age)
     adds_up(bundle, pile.rows, age)

@@ -18,12 +18,6 @@ pub proof fn two_sums_add_up(a: [Int], b: [Int], all: [Int]) {
   if all.size > 0 { two_sums_add_up(a[1..], b[1..], all[1..]) }
 }
 
-pub proof fn two_terms_change(before: [Int], after: [Int], a: Int, b: Int) {
-  require before.size == after.size, 0 <= a < after.size, 0 <= b < after.size, a != b
-  require every at in 0..after.size { at == a or at == b or before[at] == after[at] }
-  claim after.sum() - after[a] - after[b] == before.sum() - before[a] - before[b]
-}
-
 pub proof fn smaller_terms(small: [Int], large: [Int]) {
   require small.size == large.size, every at in 0..small.size { small[at] <= large[at] }
   claim small.sum() <= large.sum()
