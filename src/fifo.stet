@@ -304,23 +304,8 @@ fn move_goods(
     }
     :customer_return => {
       edit taken = sold[row.original]
-      spec had = ledger.kept(exact(rows), product, turn, row.original)
-      spec keeps = taken.units - row.quantity
       prove is_kept_at(taken, rows, product, turn, row.original)
-      prove shows(taken, rows, product, rows.size, had)
-      proof ledger.fits_back(exact(rows), product, turn, row.original)
-      proof ledger.stays_in_bounds(exact(rows), product, ledger.turn_of(exact(rows), row.original))
-      proof ledger.oldest_of_oldest(
-        exact(rows),
-        product,
-        ledger.stock(exact(rows), product, ledger.turn_of(exact(rows), row.original)),
-        taken.units,
-        keeps,
-      )
-      proof totals_are_right(taken, 1 << 121)
-      prove taken.unit_column(1 << 121) == had
-      prove had.sum() == taken.units
-      proof oldest_agrees(taken, rows, product, rows.size, had, keeps)
+      proof customer_agrees(taken, rows, product, turn, row.original, taken.units - row.quantity)
       stock.put_back(rows, edit taken, row.quantity)
       prove every other in 0..rows.size {
         taken.units_of(other) == ledger.kept(exact(rows), product, turn + 1, row.original)[other]

@@ -164,6 +164,47 @@ proof fn purchase_agrees(stock: Pile, rows: [Movement], at: Int) {
   ledger.next_stock(exact(rows), product, turn)
 }
 
+// A customer's pile fits back into the stock, and its oldest units are those that were the oldest
+// on offer.
+proof fn customer_agrees(
+  taken: Pile,
+  rows: [Movement],
+  product: Int,
+  turn: Int,
+  sale: Int,
+  keeps: Int,
+) {
+  require are_linked(rows),
+    ledger.is_done(exact(rows), product, turn, sale),
+    rows[sale].kind is :sale
+  require is_kept_at(taken, rows, product, turn, sale), 0 <= keeps <= taken.units
+
+  spec had = ledger.kept(exact(rows), product, turn, sale)
+  spec offered = ledger.stock(exact(rows), product, ledger.turn_of(exact(rows), sale))
+  claim shows(taken, rows, product, rows.size, had)
+  claim every at, row in rows {
+    taken.units_of(at) == had[at]
+      and had[at]
+          + ledger.stock(exact(rows), product, turn)[at]
+          + pending(exact(rows), product, turn, at)
+        <= row.quantity
+  }
+
+  claim every at in 0..rows.size {
+    min(keeps, taken.before(age_at(rows, at) + 1)) - min(keeps, taken.before(age_at(rows, at)))
+      == ledger.oldest(exact(rows), product, offered, keeps)[at]
+  }
+
+  prove shows(taken, rows, product, rows.size, had)
+  ledger.all_have_turns(exact(rows))
+  ledger.fits_back(exact(rows), product, turn, sale)
+  ledger.stays_in_bounds(exact(rows), product, ledger.turn_of(exact(rows), sale))
+  ledger.oldest_of_oldest(exact(rows), product, offered, taken.units, keeps)
+  totals_are_right(taken, 1 << 121)
+  prove taken.unit_column(1 << 121) == had
+  oldest_agrees(taken, rows, product, rows.size, had, keeps)
+}
+
 // A customer's pile only changes with a return of that sale.
 proof fn others_are_kept(rows: [Movement], at: Int) {
   require are_linked(rows), 0 <= at < rows.size
