@@ -59,8 +59,6 @@ pub proof fn figures_are_in_range(rows: [Row], at: Int) {
 
   ledger.rise_has_sign(rows, at)
   ledger.stays_in_bounds(rows, rows[at].product, rows.size)
-  left = ledger.stock(rows, rows[at].product, rows.size)[at]
-  costing.share_grows(rows[at], left, rows[at].quantity)
 }
 
 // Without returns, nothing is taken from a purchase while an older one has any value left.

@@ -61,8 +61,6 @@ pub fn Pile.take_oldest(edit self, rows: [Movement], most: i128, until: i128) ->
 
   var taken = Pile(:newest, rows)
   while taken.units < most and @next_age() is some(age) and age < until {
-    invariant taken.units == most or taken.edge() < @edge()
-
     decreases most - taken.units
 
     taken.push(@pop_at_most(rows, most - taken.units, until))

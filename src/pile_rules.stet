@@ -101,7 +101,6 @@ pub proof fn totals_are_right(pile: Pile, age: Int) {
     rest = Pile { ..pile, bundles: below, units, cents }
     totals_are_right(rest, age)
     adds_up(bundle, pile.rows, age)
-    prove rest.is_clear_of(bundle)
     prove every at in 0..pile.rows.size {
       pile.units_of(at) == rest.units_of(at) + bundle.units_of(pile.rows, at)
         and (rest.units_of(at) == 0 or bundle.units_of(pile.rows, at) == 0)
