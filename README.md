@@ -1,5 +1,5 @@
 # restate
-When prices rise fast, the books can show a profit on goods that were sold at a real loss. This library takes columns of dated purchases and sales, splices your price index series, matches each sale to the oldest purchases, and restates everything in one closing month's money. It's written in Stet, for an accounting job in Go.
+When prices rise fast, the books can show a profit on goods that were sold at a real loss. This library takes columns of dated purchases, sales and returns, splices your price index series, matches each sale to the oldest purchases, and restates everything in one closing month's money. It's written in Stet, for an accounting job in Go.
 
 ## Try it
 You need Stet, Go 1.22 or later, and a C compiler.
@@ -24,11 +24,12 @@ Build the library as above. Then, in your job's module, run `go mod edit -requir
 
 ```go
 movements := restate.Movements{
-	Products:   []int64{7, 7},
-	Dates:      []int64{20240115, 20240320},
-	Kinds:      []restate.Kind{restate.Purchase, restate.Sale},
-	Quantities: []int64{10, 4},
-	Amounts:    []int64{1000_00, 600_00}, // Cents, for the whole row.
+	Products:   []int64{7, 7, 7},
+	Dates:      []int64{20240115, 20240320, 20240410},
+	Kinds:      []restate.Kind{restate.Purchase, restate.Sale, restate.CustomerReturn},
+	Quantities: []int64{10, 4, 1},
+	Amounts:    []int64{1000_00, 600_00, 150_00}, // Cents, for the whole row.
+	Originals:  []int64{-1, -1, 1},               // The return reverses row 1.
 }
 series := []restate.Series{ // Oldest first. March links the two.
 	{Months: []int64{202401, 202402, 202403}, Levels: []int64{400, 500, 800}},
@@ -39,42 +40,53 @@ if err := restate.Restate(movements, series, 202405, out); err != nil {
 	log.Fatal(err) // out is untouched.
 }
 fmt.Println(out.RestatedCosts, out.RealMargins, out.StockValues)
-// [300000 120000] [0 -30000] [180000 0]
+// [300000 120000 -30000] [0 -30000 11250] [210000 0 0]
 ```
+In May's money, the unit that came back is worth 300.00, and its refund of 150.00 in April is 187.50. So the return's cost is -300.00, and its margin is 112.50.
 
 Each output column has a row for each movement, in cents of the closing month:
 
-| Column | For a purchase | For a sale |
-|-|-|-|
-| `RestatedCosts` | what it cost | what the goods cost |
-| `RealMargins` | 0 | what it brought in, less that cost |
-| `StockValues` | what's left of it at closing | 0 |
+| Kind | `RestatedCosts` | `RealMargins` | `StockValues` |
+|-|-|-|-|
+| `Purchase` | what it cost | 0 | what's left of it at closing |
+| `Sale` | what the goods cost | what it brought in, less that cost | 0 |
+| `CustomerReturn` | minus the rise in the stock's value | that rise, less the refund | 0 |
+| `SupplierReturn` | minus the fall in the stock's value | the refund, less that fall | 0 |
+
+**Goods sold** are the sum of `RestatedCosts` over the sales and the customer returns. **Purchases** are its sum over the purchases and the supplier returns. For each product, goods sold plus `StockValues` equal purchases.
 
 - **Movements** may be in any order, but none may be after the closing month. Pass each product's whole history, or enter its opening stock as purchases with their original dates. For fractions of a unit, count in a smaller one, such as grams.
+- **A return's** amount is what was refunded, and its original is the row of the sale or purchase that it reverses, counted from 0. Other rows ignore `Originals`, and books without returns may leave it out. A customer return puts units back into the purchases that its sale took them from, the last taken first, or with a quantity of 0 it's a credit note. A supplier return takes what's left of its own purchase, and any more from the oldest held.
 - **Each series** takes over at its own first month, which the series before it has to list too. If a new series begins in January on a base of December = 100, add that December. Levels are whole numbers: drop the decimal point, keeping the same number of places throughout a series.
 - **An error** is a `*restate.Error`, whose `Reason` and other fields say which row, series or month is at fault. [errors.go](hosts/go/errors.go) lists them.
-- **Size.** A million movements took about 0.6 s, and ten million about 6 s and under 2 GB, counting the columns. Time and memory grow with the square of the number of series or faster, which only shows in the thousands: 4,800 with 19-digit levels took 9 s and 0.6 GB.
+- **Size.** A million movements took about 0.6 s, and ten million about 8 s and under 2 GB, counting the columns. A million with a tenth of them returns took about 0.8 s, or up to 1.6 s in books that were made to be slow, such as those whose whole stock keeps being sold and returned. Time and memory grow with the square of the number of series or faster, which only shows in the thousands: 4,800 with 19-digit levels took 9 s and 0.6 GB.
 
-[NOTES.md](NOTES.md) has the smaller rules, and the questions that the specification leaves open.
+[NOTES.md](NOTES.md) has the smaller rules, such as the order in which one day's rows count.
 
 ## What's proved
 These hold for every input to `restate` in [restate.stet](restate.stet), which is the function that Go calls.
 
 **The figures**
-- For each product, the restated cost of goods sold plus the remaining stock equals the restated purchases, to the cent.
-- A purchase's restated cost, and a sale's cost plus its margin, are the exact spliced value to the nearest cent. [price_index_rules.stet](src/price_index_rules.stet) says what splicing means.
+- For each product, the restated costs of sales and customer returns, plus the remaining stock, equal the restated costs of purchases and supplier returns, to the cent.
+- Returns against a row never total more than its quantity, and no purchase ever has more left than was bought, or less than nothing.
+- A purchase's restated cost, what a sale brought in and what a return refunded, as their costs and margins give them, are the exact spliced value to the nearest cent. [price_index_rules.stet](src/price_index_rules.stet) says what splicing means.
 - An amount follows just the two levels of its own series, if that's still in force at closing, or if the closing month is the link at which the very next one comes into force. So that change of base doesn't show as inflation.
-- Each sale costs what its own units did, where a product's nth unit sold is its nth unit bought. What's left of a purchase is its unsold units' share of its cost, to the nearest cent, and a sale is charged the fall in that value. [costing.stet](src/costing.stet) gives the rule, which fixes every sale's cost and margin, and every stock value.
-- No value is taken from a purchase while an older one of that product has any left.
-- A sale's cost per unit is no less than the restated one of the cheapest purchase of its product up to that day, rounded down to a cent, and no more than that of the most expensive, rounded up.
-- No cost is negative, and what's left of a purchase is worth between nothing and what it cost.
+- Each sale and return moves the units that its turn calls for, and its cost comes from the change in the stock's value. What's left of a purchase is its units' share of its cost, to the nearest cent. [ledger.stet](src/ledger.stet) gives the rule, which fixes every cost, margin and stock value.
+- The value per unit that a sale or a return moves is no less than the restated cost of the cheapest purchase of its product up to that day, rounded down to a cent, and no more than that of the most expensive, rounded up.
+- A return's cost is never positive, and no other cost is negative. What's left of a purchase is worth between nothing and what it cost.
 
 **Refusals**
 - A refused call leaves all three columns untouched.
-- A call succeeds if and only if it has none of these problems: columns of different lengths; a bad closing month, date, quantity or amount; a movement after closing; a malformed or unlinked series; a missing month; a short sale; or an overflow. A refusal names a problem that's really there, at the row, series or month that it gives. [books.stet](src/books.stet) leads to each one's definition.
+- A call succeeds if and only if it has none of these problems: columns of different lengths; a bad closing month, date, quantity, amount or original; a movement after closing; a malformed or unlinked series; a missing month; a sale or supplier return of more than is held at its turn; too many units returned; or an overflow. A refusal names a problem that's really there, at the row, series or month that it gives. [books.stet](src/books.stet) leads to each one's definition.
 - A month is missing if it's the closing month or a movement's, and the series in force then doesn't list it. So no month is guessed.
-- An overflow is a restated amount, or one sale's cost, of more than 2^63 - 1 cents.
-- A call only succeeds if no product's stock ends any day below zero. If a sale is reported as not held, its product's stock does end that day below zero, and it's the first sale that can't be filled, of the lowest-numbered product that has one.
+- An overflow is a restated amount, or the value that one sale or return moves, of more than 2^63 - 1 cents.
+- A call only succeeds if no product's stock ends any day below zero.
+- A row that's reported as not held, or as returning too many, is the first such row in turn, of the lowest-numbered product that has one.
+
+**Also, in books without returns**
+- Each sale costs what its own units did, where a product's nth unit sold is its nth unit bought. [costing.stet](src/costing.stet) gives that simpler rule, which fixes the same figures.
+- No value is taken from a purchase while an older one of that product has any left.
+- If a sale is reported as not held, its product's stock does end that day below zero, and it's the first sale whose last unit hadn't been bought.
 
 Every call ends, and none panics, unless memory runs out.
 
@@ -84,10 +96,11 @@ Every call ends, and none panics, unless memory runs out.
 - If books have problems of several kinds, they don't say which is reported.
 
 ## What's only tested
-- That the proved rules are the ones that were meant. All three columns are compared with a model that moves one unit at a time, on 6,000 random sets of books, and on more with `stet test --for 5m`. Half of them have dates from the years 1000 to 9999, and quantities and amounts up to the limit.
-- The built library, called from Go. All three columns are compared with a model in Go's big integers, on a million movements and on 20,000 small sets of books with numbers of any size. One test has a chain of 1,200 series.
+- That the proved rules are the ones that were meant. All three columns are compared with a model that moves one unit at a time, on 6,000 random sets of books without returns and 12,000 with returns added, and on more with `stet test --for 5m`. Half of them have dates from the years 1000 to 9999, and quantities and amounts up to the limit.
+- That taking a return out of the books doesn't change the cost or margin of a row that comes before it.
+- The built library, called from Go. All three columns are compared with a model in Go's big integers, on a million movements and on 20,000 small sets of books with numbers of any size, both with and without returns. A million rows with returns have to take less than 20 s. One test has a chain of 1,200 series.
 - The Go wrapper: each error's fields and wording, calls from several goroutines, and each column in each kind of memory, such as a struct's array or a mapping.
 - A job in a module of its own, with and without `go mod vendor`.
 
 ## What's checked at run time
-Each call checks that no output column shares memory with another column or a series, and that each kind is `Purchase` or `Sale`. The proofs take both for granted.
+Each call checks that no output column shares memory with another column or a series, and that each kind is one of the four. The proofs take both for granted.
