@@ -1,7 +1,7 @@
 # Notes
 
 ## Open questions
-None.
+- **Should a series of changes be able to skip a month?** The ticket compounds "its months in date order", and says that a gap only matters if something falls in it. With changes for February, April and May, that would restate January's money as if March's change were 0, which is a guess. Rule 2 outranks the ticket, so that call is refused, with March as the missing month. April's money doesn't need March, and is restated as the ticket says. If prices didn't move in a month, give it a change of 0.
 
 ## Rules that must always hold
 1. **No cent is lost or made up.** For each product, the restated costs of sales and customer returns, plus the remaining stock, equal the restated costs of purchases and supplier returns.
@@ -9,13 +9,15 @@ None.
 3. **A refused call changes nothing.** After an overflow, a sale of stock not held or any other refusal, all my output columns are as I left them.
 4. **I can't sell or send back what I don't hold** when that row's turn comes.
 5. **A sale uses up my oldest purchases first.** Units that a customer has returned keep their purchase's age.
-6. **What I paid, received or refunded is restated to the nearest cent,** from its own month, however many series are spliced, since no level or link is rounded.
+6. **What I paid, received or refunded is restated to the nearest cent,** from its own month, however many series are spliced or changes compounded, since no level or link is rounded.
 7. **A sale costs what its own units did,** and my stock is worth what the units in it did.
 8. **Good books are accepted,** and a refusal names a problem that I really have.
 9. **Nothing comes back that didn't go.** Returns against a row never total more than its quantity, and no purchase ever has more left than was bought, or less than nothing.
 10. **A return never changes the cost or margin of a row that comes before it.**
 
 ## Other rules
+- A series gives either a level or a change for each of its months, and a call may mix the two kinds of series. A change is in hundredths of a percent, and has to be above -10000.
+- A series of changes begins in the calendar month before its earliest change, and counts as listing that month. Each later level is the last one times (10000 + the month's change) / 10000.
 - Two series are linked at the newer one's first month, so the job chooses a link month by where it starts the newer series. The older one isn't used after that, even for a month that the newer one lacks.
 - Of two series that begin in the same month, the one that's passed last is used. One that begins before its predecessor is refused as unlinked.
 - Half a cent is rounded up.
@@ -31,6 +33,6 @@ None.
 - An amount may be 0, as for a free sample, and a refund may be more than was paid. Only a customer return may have a quantity of 0, as a credit note that lowers the price.
 - A year has four digits, so that a month or a short date isn't taken for a full date.
 - An overflow is a restated amount, or the value that one sale or return moves, of more than 2^63 - 1 cents. Totals across rows aren't limited.
-- A gap in a series only matters if the closing month, a movement or a link falls in it. But every series has to be well formed and linked, and the closing month has to be listed, even if no movement needs them.
-- A series may list its months in any order, and may repeat a month only with the same level.
+- A gap in a series only matters if the closing month, a movement or a link falls in it, or if it's in a series of changes that's in force then, and comes between a movement and closing. That refusal names the first such month after the movement. But every series has to be well formed and linked, and the closing month has to be listed, even if no movement needs them.
+- A series may list its months in any order, and may repeat a month only with the same level or change.
 - A call reports one problem, and if there are several kinds, it may be any of them. If several rows are short, or return too many units, it names the first in turn, of the product with the lowest number. A supplier return that does both is reported as returning too many.
