@@ -352,7 +352,12 @@ fn in_closing_money(take rows: List<Movement>, series: [Series], closing: Month)
     invariant every later in at..rows.size { rows[later] == (old rows)[later] }
 
     month = month_of(row.date)
-    if not factors.has(month) { factors[month] = closing_level.over(index.level(month)) }
+    if not factors.has(month) {
+      level = index.level(month)
+      if index.first_gap(month, closing) is some(gap) { fail :missing_month(gap) }
+      factors[month] = closing_level.over(level)
+    }
+
     proof price_index.restated_is_too_large(
       factors[month],
       row.amount.units,

@@ -24,6 +24,12 @@ pub fn is_month(month: Month) -> Bool {
 
 pub fn month_of(date: Date) -> Month { date / 100 }
 
+pub fn month_before(month: Month) -> Month {
+  proved require is_real_month(month)
+
+  if month % 100 == 1 { month - 1_00 + 11 } else { month - 1 }
+}
+
 // Writes a month as in 2024-03.
 pub fn month_text(month: Month) -> Text { "{month / 100}-{(month % 100).zero_pad(2)}" }
 

@@ -6,4 +6,5 @@ expect is_month(each(2024_01, 2024_12, 1000_01, 9999_12))
 expect not is_month(each(2024_00, 2024_13, 24_03, 2024_03_01, 0, -2024_03))
 
 expect month_of(2024_03_31) == 2024_03
+expect month_before(2024_03) == 2024_02 and month_before(2024_01) == 2023_12
 expect month_text(2024_03) == "2024-03"

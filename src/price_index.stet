@@ -6,22 +6,35 @@
 part price_index_rules
 
 import big { Integer }
-import ./calendar { Month, is_month, is_real_month }
+import ./calendar { Month, is_month, is_real_month, month_before }
 import ./movements { Amount, Money }
 import ./problem { Entry, Link, Problem }
 
-// A price index on one base. The months may be in any order. Only the ratios between levels matter,
-// so drop the decimal point, keeping the same number of places throughout the series.
-pub data Series { months: [Month], levels: [Int] }
+// A price index on one base, which gives either a level or a change for each of its months. The
+// months may be in any order.
+pub data Series {
+  months: [Month],
+  // Only the ratios between levels matter, so drop the decimal point, keeping the same number of
+  // places throughout the series.
+  levels: [Int] = [],
+  // In hundredths of a percent, from the calendar month before. So the series begins a month before
+  // its earliest change.
+  changes: [Int] = [],
+}
 
-// An exact, positive fraction. It has no size limit, since every link makes it longer.
+// 100%, in the units of a change.
+const whole = 10_000
+
+// An exact, positive fraction. It has no size limit, since every link and change makes it longer.
 pub type Ratio { pub readonly numerator: Integer, pub readonly denominator: Integer }
   claim @numerator.value() > 0 and @denominator.value() > 0
 
-type Level = Int where it > 0
+// A series that has been checked. A month's figure is the level or the change that was given for
+// it.
+type Levels { start: Month, has_changes: Bool, figures: Map<Month, Int> }
 
-// A series that has been checked. `to_first_base` converts its levels to the first series' base.
-type Segment { start: Month, levels: Map<Month, Level>, to_first_base: Ratio }
+// `to_first_base` converts a series' levels to the first series' base.
+type Segment { levels: Levels, to_first_base: Ratio }
 
 pub type PriceIndex { pub readonly series: [Series], segments: List<Segment> }
   claim @segments.size == @series.size
@@ -42,50 +55,63 @@ pub fn splice(series: [Series]) -> PriceIndex fails Problem {
     invariant every at, segment in segments { segment.is_from(series, at) }
     invariant every done in 0..number { is_good(series, done) }
 
-    if one.months.size != one.levels.size { fail :bad_series(number) }
-    start = one.months.min() else fail :bad_series(number)
-    levels = levels_by_month(one, number)
+    levels = checked(one, number)
+    start = levels.start
     to_first_base = if segments.last() is some(previous) {
       old_level =
         previous.levels.get(start) else fail :no_link(Link { series: number, month: start })
-      previous.to_first_base.scaled(old_level, levels[start])
+      new_level = levels.get(start) else panic("a series lists its first month")
+      previous.to_first_base.times(old_level.over(new_level))
     } else {
-      Ratio { numerator: Integer.from_int(1), denominator: Integer.from_int(1) }
+      Ratio.from_int(1)
     }
 
-    segments.push(Segment { start, levels, to_first_base })
+    segments.push(Segment { levels, to_first_base })
   }
 
   PriceIndex { series, segments }
 }
 
-fn levels_by_month(series: Series, number: Size) -> Map<Month, Level> fails Problem {
-  require series.months.size == series.levels.size
-  claim if succeeds { has_levels_of(result, series) }
-  claim if succeeds {
-    every at in 0..series.months.size { series.is_good_at(at) }
-  }
+fn checked(series: Series, number: Size) -> Levels fails Problem {
+  has_changes = not series.changes.is_empty()
+  if has_changes and not series.levels.is_empty() { fail :bad_series(number) }
+  given = if has_changes { series.changes } else { series.levels }
+  if series.months.size != given.size { fail :bad_series(number) }
+  earliest = series.months.min() else fail :bad_series(number)
 
-  claim if fails problem {
-    problem is :bad_index_month(entry) | :bad_index_level(entry) | :conflicting_levels(entry)
-      and entry.series == number
-      and series.has_bad_entry(entry.position, problem)
-  }
-
-  var levels = Map<Month, Level>()
+  too_low = if has_changes { -whole } else { 0 }
+  var figures = Map<Month, Int>()
   for position, month in series.months {
-    invariant every at in 0..position { levels.get(series.months[at]) == series.levels[at] }
+    invariant every at in 0..position { figures.get(series.months[at]) == given[at] }
     invariant every known: Int {
-      if levels.has(known) { series.months[..position].has(known) }
+      if figures.has(known) { series.months[..position].has(known) }
     }
 
-    entry = Entry { series: number, position }
+    entry = Entry { series: number, position, is_change: has_changes }
     if not is_month(month) { fail :bad_index_month(entry) }
-    level = Level.of(series.levels[position]) else fail :bad_index_level(entry)
-    if levels.get_or_insert(month, level) != level { fail :conflicting_levels(entry) }
+    figure = given[position]
+    if figure <= too_low { fail :bad_index_level(entry) }
+    if figures.get_or_insert(month, figure) != figure { fail :conflicting_levels(entry) }
   }
 
-  levels
+  start = if has_changes { month_before(earliest) } else { earliest }
+  Levels { start, has_changes, figures }
+}
+
+fn Levels.has(self, month: Month) -> Bool { month == @start or @figures.has(month) }
+
+// Returns a month's level on the series' own base. Levels on either side of a gap in the changes
+// can't be compared, so see `first_gap`.
+fn Levels.get(self, month: Month) -> Ratio? {
+  if not @has_changes { return Ratio.from_int(try @figures.get(month)) }
+  if not @has(month) { return none }
+
+  var level = Ratio.from_int(1)
+  for before in @start..month {
+    if @figures.get(before + 1) is some(change) { level = level.changed_by(change) }
+  }
+
+  level
 }
 
 // Returns a month's level on the first series' base.
@@ -97,14 +123,46 @@ pub fn PriceIndex.level(self, month: Month) -> Ratio fails Problem {
 
   // An older series may list a month that this one lacks. But two indexes drift apart after their
   // link, so its figure would only be a guess.
-  at = @segments.find_last_where(segment => segment.start <= month) else fail :missing_month(month)
+  at = @segments.find_last_where(segment => segment.levels.start <= month)
+    else fail :missing_month(month)
   segment = @segments[at]
   level = segment.levels.get(month) else fail :missing_month(month)
-  segment.to_first_base.scaled(level, 1)
+  segment.to_first_base.times(level)
 }
 
-fn Ratio.scaled(self, times: Level, over: Level) -> Ratio {
-  Ratio { numerator: @numerator.mul_int(times), denominator: @denominator.mul_int(over) }
+// Returns the first month in `from..to` for which a series of changes is in force, but has no
+// change. Money can't be carried across that month, since its change would have to be guessed.
+pub fn PriceIndex.first_gap(self, from: Month, to: Month) -> Month? {
+  for at, segment in @segments {
+    if not segment.levels.has_changes { continue }
+    end = if @segments.get(at + 1) is some(next) { min(next.levels.start, to) } else { to }
+    for month in max(segment.levels.start, from)..end {
+      if is_month(month) and not segment.levels.has(month) { return month }
+    }
+  }
+
+  none
+}
+
+fn Ratio.from_int(n: Int) -> Ratio {
+  proved require n > 0
+
+  Ratio { numerator: Integer.from_int(n), denominator: Integer.from_int(1) }
+}
+
+fn Ratio.changed_by(self, change: Int) -> Ratio {
+  proved require change > -whole
+
+  // The sum may not fit in an Int.
+  growth = Integer.from_int(change).add_int(whole)
+  Ratio { numerator: @numerator.mul(growth), denominator: @denominator.mul_int(whole) }
+}
+
+fn Ratio.times(self, other: Ratio) -> Ratio {
+  Ratio {
+    numerator: @numerator.mul(other.numerator),
+    denominator: @denominator.mul(other.denominator),
+  }
 }
 
 pub fn Ratio.over(self, other: Ratio) -> Ratio {

@@ -71,15 +71,22 @@ fn splice_second(months: [Month], levels: [Int]) {
 test "a bad series is refused by its place" {
   expect splice_second([], []) fails :bad_series(1)
   expect splice_second([2024_03], [1, 2]) fails :bad_series(1)
-  expect splice_second([2024_13], [1]) fails :bad_index_month(Entry { series: 1, position: 0 })
+  expect splice_second([2024_13], [1]) fails :bad_index_month(Entry {
+    series: 1,
+    position: 0,
+    is_change: false,
+  })
+
   expect splice_second([2024_03], [each(0, -1)]) fails :bad_index_level(Entry {
     series: 1,
     position: 0,
+    is_change: false,
   })
 
   expect splice_second([2024_03, 2024_03], [1, 2]) fails :conflicting_levels(Entry {
     series: 1,
     position: 1,
+    is_change: false,
   })
 }
 

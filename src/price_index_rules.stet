@@ -174,7 +174,7 @@ pub spec fn Ratio.is_exactly(self, numerator: Int, denominator: Int) -> Bool {
   @numerator.value() == numerator and @denominator.value() == denominator
 }
 
-spec fn has_levels_of(levels: Map<Month, Level>, series: Series) -> Bool {
+spec fn has_levels_of(levels: Map<Month, Int>, series: Series) -> Bool {
   every month: Int {
     levels.has(month) == series.months.has(month)
       and (levels.get(month) else 0) == series.listed(month)
@@ -183,8 +183,8 @@ spec fn has_levels_of(levels: Map<Month, Level>, series: Series) -> Bool {
 
 spec fn Segment.is_from(self, series: [Series], number: Int) -> Bool {
   0 <= number < series.size
-    and @start == series[number].start()
-    and has_levels_of(@levels, series[number])
+    and @levels.start == series[number].start()
+    and has_levels_of(@levels.figures, series[number])
     and @to_first_base.is_exactly(older_links(series, number), newer_links(series, number))
 }
 

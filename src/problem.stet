@@ -3,7 +3,12 @@
 import ./calendar { Month, month_text }
 
 // One entry of one index series. Both are counted from 0.
-pub data Entry { series: Size, position: Size }
+pub data Entry {
+  series: Size,
+  position: Size,
+  // Whether it gives a change in place of a level.
+  is_change: Bool = false,
+}
 
 // A series, and the month in which it begins.
 pub data Link { series: Size, month: Month }
@@ -36,9 +41,14 @@ Problem is Shown {
       :bad_quantity(row) => "row {row}: the quantity isn't positive"
       :negative_amount(row) => "row {row}: the amount is negative"
       :after_closing(row) => "row {row}: the date is after the closing month"
-      :bad_series(series) => "series {series} needs a level for each month, and at least one month"
+      :bad_series(series) =>
+        "series {series} needs at least one month, and either a level for each or a change for each"
       :bad_index_month(entry) => "{entry.place()}: the month isn't in the form YYYYMM"
+      :bad_index_level(entry) if entry.is_change =>
+        "{entry.place()}: the change is -10000 or lower, a fall of 100% or more"
       :bad_index_level(entry) => "{entry.place()}: the level isn't positive"
+      :conflicting_levels(entry) if entry.is_change =>
+        "{entry.place()}: the month already has another change"
       :conflicting_levels(entry) => "{entry.place()}: the month already has another level"
       :no_link(link) =>
         "series {link.series} begins in {month_text(link.month)}, which the one before it lacks"

@@ -107,7 +107,7 @@ func TestRefusalsLeaveColumnsUntouched(t *testing.T) {
 		{func(j *job) { j.Dates[2] = 20240601 }, Error{Reason: AfterClosing, Row: 2},
 			"row 2: the date is after the closing month"},
 		{func(j *job) { j.series[1] = Series{} }, Error{Reason: BadSeries, Series: 1},
-			"series 1 needs a level for each month, and at least one month"},
+			"series 1 needs at least one month, and either a level for each or a change for each"},
 		{func(j *job) { j.series[0].Months[2] = 202413 }, Error{Reason: BadIndexMonth, Position: 2},
 			"series 0, entry 2: the month isn't in the form YYYYMM"},
 		{func(j *job) { j.series[1].Levels[0] = 0 }, Error{Reason: BadIndexLevel, Series: 1},

@@ -1,0 +1,203 @@
+// Series of changes, worked out by hand. The books close in May 2024.
+
+import /restate { describe, restate }
+import /src/movements { Kind, Money, Movements }
+import /src/price_index { Series }
+import /src/problem { Entry, Link }
+
+data Row { date: Int, kind: Kind = :purchase, quantity: Int = 1, amount: Money, original: Int = -1 }
+
+data Columns { costs: List<Money>, margins: List<Money>, stock: List<Money> }
+
+// If the call is refused, it has to leave the columns alone.
+fn filled(rows: [Row], series: [Series]) -> Columns {
+  products = rows.map(_ => 1)
+  dates = rows.map(row => row.date)
+  kinds = rows.map(row => row.kind)
+  quantities = rows.map(row => row.quantity)
+  amounts = rows.map(row => row.amount)
+  originals = rows.map(row => row.original)
+  movements = Movements { products, dates, kinds, quantities, amounts, originals }
+
+  stale = List.filled(rows.size, Money(-77))
+  var costs = copy stale, margins = copy stale, stock = copy stale
+  restate(movements, series, 2024_05, edit costs, edit margins, edit stock) catch problem {
+    expect costs == stale and margins == stale and stock == stale
+    fail problem
+  }
+
+  Columns { costs, margins, stock }
+}
+
+// What one purchase cost, which is also the value of its stock.
+fn cost(date: Int, amount: Money, series: [Series]) -> Money {
+  columns = filled([Row { date, amount }], series)
+  expect columns.stock == columns.costs and columns.margins == [0]
+  columns.costs[0]
+}
+
+fn message(series: Series) -> Text {
+  _ = filled(books, [series]) catch problem { return describe(problem) }
+  "accepted"
+}
+
+const books: List<Row> = [
+  Row { date: 2024_01_10, quantity: 10, amount: 1000 },
+  Row { date: 2024_02_10, quantity: 10, amount: 1500 },
+  Row { date: 2024_03_10, kind: :sale, quantity: 12, amount: 2400 },
+  Row { date: 2024_04_10, kind: :customer_return, quantity: 3, amount: 600, original: 2 },
+]
+
+const expected = Columns {
+  costs: [2500, 3000, 3100, -850],
+  margins: [0, 0, 650, 100],
+  stock: [250, 3000, 0, 0],
+}
+
+const index = Series {
+  months: [2024_02, 2024_03, 2024_04, 2024_05],
+  changes: [2500, 2800, 2500, 2500],
+}
+
+const from_march = Series { months: [2024_04, 2024_05], changes: [2500, 2500] }
+const until_march = Series { months: [2024_02, 2024_03], changes: [2500, 2800] }
+
+test "changes are compounded from the month before the earliest" {
+  expect filled(books, [index]) == expected
+  expect cost(2023_12_31, 1, [index]) fails :missing_month(2023_12)
+}
+
+test "changes may be in any order, and may be repeated" {
+  shuffled = Series {
+    months: [2024_05, 2024_02, 2024_04, 2024_03, 2024_02],
+    changes: [2500, 2500, 2500, 2800, 2500],
+  }
+
+  expect filled(books, [shuffled]) == expected
+}
+
+test "changes take over from levels in the month before the earliest" {
+  levels = Series { months: [2024_01, 2024_02, 2024_03], levels: [100, 125, 160] }
+  longer = Series { months: [2024_01, 2024_02, 2024_03, 2024_04], levels: [100, 125, 160, 999] }
+  expect filled(books, [each(levels, longer), from_march]) == expected
+}
+
+test "levels or more changes take over from changes" {
+  levels = Series { months: [2024_03, 2024_04, 2024_05], levels: [80, 100, 125] }
+  expect filled(books, [until_march, each(levels, from_march)]) == expected
+}
+
+test "a link may be the month that a series of changes begins in" {
+  replaced = Series { months: [2024_02], changes: [9999] }
+  expect filled(books, [replaced, index]) == expected
+}
+
+test "no level is rounded" {
+  changes = Series {
+    months: [2024_01, 2024_02, 2024_03, 2024_04, 2024_05],
+    changes: [2060, 1320, 1100, 880, 420],
+  }
+
+  expect cost(2023_12_15, 10_000_000, [changes]) == 17_179_611.08
+}
+
+test "a change may be 0 or a fall" {
+  expect cost(2024_01_10, 1000, [Series { ..index, changes: [0, -1000, 1000, 0] }]) == 990
+}
+
+test "a change may be as low as -9999, and as high as an Int" {
+  // 0.01 times (2^63 + 9999) / 10000 is 9223372036854.785807.
+  changes = Series { ..index, changes: [0, 0, -9999, Int.max_value()] }
+  expect cost(2024_04_10, 0.01, [changes]) == 9_223_372_036_854.79
+  expect cost(2024_03_10, 100, [changes]) == 9_223_372_036_854.79
+  expect cost(2024_04_10, 100, [changes]) fails :overflow(0)
+}
+
+test "a change of -10000 or lower is a bad level" {
+  bad = Series { ..index, changes: [2500, each(-10000, -10001, Int.min_value()), 2500, 2500] }
+  expect filled(books, [bad]) fails :bad_index_level(Entry {
+    series: 0,
+    position: 1,
+    is_change: true,
+  })
+
+  expect message(bad) == "series 0, entry 1: the change is -10000 or lower, a fall of 100% or more"
+}
+
+test "a month that's repeated with another change conflicts" {
+  bad = Series {
+    months: [2024_02, 2024_03, 2024_04, 2024_05, 2024_02],
+    changes: [2500, 2800, 2500, 2500, 2400],
+  }
+
+  expect filled(books, [bad]) fails :conflicting_levels(Entry {
+    series: 0,
+    position: 4,
+    is_change: true,
+  })
+
+  expect message(bad) == "series 0, entry 4: the month already has another change"
+}
+
+test "a series with both levels and changes, neither, or the wrong number is malformed" {
+  bad = each(
+    Series { ..index, levels: [125, 160, 200, 250] },
+    Series { ..index, levels: [125] },
+    Series { ..index, levels: [125, 160, 200, 250], changes: [2500] },
+    Series { ..index, changes: [] },
+    Series { ..index, changes: [2500, 2800, 2500] },
+    Series { ..index, months: [2024_02] },
+    Series { ..index, months: [] },
+  )
+
+  expect filled(books, [bad]) fails :bad_series(0)
+  expect message(bad)
+    == "series 0 needs at least one month, and either a level for each or a change for each"
+}
+
+test "a change needs a real month, though the one before it may be in the year 999" {
+  bad = Series { months: [2024_05, each(2024_00, 999_12, Int.min_value())], changes: [1, 1] }
+  expect filled([], [bad]) fails :bad_index_month(Entry { series: 0, position: 1, is_change: true })
+  expect cost(2024_05_10, 1, [Series { months: [2024_05, 1000_01], changes: [1, 1] }]) == 1
+}
+
+test "changes that begin before their predecessor are unlinked" {
+  levels = Series { months: [2024_04, 2024_05], levels: [200, 250] }
+  expect cost(2024_05_10, 1000, [levels, from_march]) fails :no_link(Link {
+    series: 1,
+    month: 2024_03,
+  })
+}
+
+const without_march = Series { months: [2024_02, 2024_04, 2024_05], changes: [2500, 2500, 2500] }
+
+test "money isn't carried across a month that has no change" {
+  date = each(2024_01_10, 2024_02_10, 2024_03_10)
+  later = Series { months: [2024_04, 2024_05], levels: [100, 150] }
+  expect cost(date, 1000, [without_march]) fails :missing_month(2024_03)
+  expect cost(date, 1000, [without_march, later]) fails :missing_month(2024_03)
+
+  earlier = Series { months: [2023_06, 2024_01, 2024_03], levels: [100, 150, 200] }
+  expect cost(2023_06_10, 1000, [earlier, without_march]) fails :missing_month(2024_03)
+}
+
+test "of several months that have no change, the first after the movement is named" {
+  gappy = Series { months: [2023_10, 2023_12, 2024_05], changes: [1, 1, 1] }
+  expect cost(2023_10_10, 1000, [gappy]) fails :missing_month(2023_11)
+  expect cost(2023_12_10, 1000, [gappy]) fails :missing_month(2024_01)
+}
+
+test "a gap before every movement, after closing or after a link doesn't matter" {
+  expect cost(2024_04_10, 1000, [without_march]) == 1250
+  expect filled([], [without_march]).costs == []
+
+  runs_on = Series { months: [2024_05, 2024_08], changes: [2500, 2500] }
+  expect cost(2024_04_10, 1000, [runs_on]) == 1250
+
+  levels = Series { months: [2024_02, 2024_05], levels: [100, 200] }
+  expect cost(2024_01_10, 1000, [without_march, levels]) == 2500
+}
+
+test "a link can't be in a gap" {
+  expect filled([], [without_march, from_march]) fails :no_link(Link { series: 1, month: 2024_03 })
+}
