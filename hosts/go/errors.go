@@ -9,6 +9,7 @@ import (
 )
 
 // Reason says why a call was refused. Each one's comment names the fields of Error that it sets.
+// BadIndexLevel and ConflictingLevels are also the reasons for bad and conflicting changes.
 type Reason int
 
 const (

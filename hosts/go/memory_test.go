@@ -75,6 +75,7 @@ func TestEveryColumnInEveryKindOfMemory(t *testing.T) {
 		"Originals":     func(j *job, to *room) { move(&j.Originals, to) },
 		"Months":        func(j *job, to *room) { move(&j.series[0].Months, to) },
 		"Levels":        func(j *job, to *room) { move(&j.series[1].Levels, to) },
+		"Changes":       func(j *job, to *room) { move(&j.series[0].Changes, to) },
 		"RestatedCosts": func(j *job, to *room) { move(&j.out.RestatedCosts, to) },
 		"RealMargins":   func(j *job, to *room) { move(&j.out.RealMargins, to) },
 		"StockValues":   func(j *job, to *room) { move(&j.out.StockValues, to) },
@@ -87,6 +88,10 @@ func TestEveryColumnInEveryKindOfMemory(t *testing.T) {
 				plain.Quantities[2], moved.Quantities[2] = sold, sold
 				plain.addReturn(CustomerReturn, 1, 100_00, 2)
 				moved.addReturn(CustomerReturn, 1, 100_00, 2)
+				if column == "Changes" {
+					plain.useChanges()
+					moved.useChanges()
+				}
 				moveColumn(&moved, to)
 				if got, want := outcome(moved), outcome(plain); got != want {
 					t.Errorf("%s in %s: got %s, want %s", column, place, got, want)

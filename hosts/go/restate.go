@@ -43,11 +43,17 @@ type Movements struct {
 	Originals []int64
 }
 
-// Series is a price index on one base. Only the ratios between its levels matter, so drop the
-// decimal point, keeping the same number of places throughout the series.
+// Series is a price index on one base. It gives either a level or a change for each of its months.
 type Series struct {
 	Months []int64 // YYYYMM, in any order.
-	Levels []int64 // Positive.
+
+	// Positive. Only the ratios between levels matter, so drop the decimal point, keeping the same
+	// number of places throughout the series.
+	Levels []int64
+
+	// In hundredths of a percent, from the calendar month before, and above -10000. So 25.5% is 2550.
+	// A series of changes has the month before its earliest change as its first month.
+	Changes []int64
 }
 
 // Columns are what Restate fills, with a row for each movement, in cents of the closing month.
@@ -111,7 +117,11 @@ func Restate(movements Movements, series []Series, closing int64, out Columns) e
 	}
 	cSeries := make([]C.restate_Series, len(series))
 	for i, one := range series {
-		cSeries[i] = C.restate_Series{months: numbers(&pins, one.Months), levels: numbers(&pins, one.Levels)}
+		cSeries[i] = C.restate_Series{
+			months:  numbers(&pins, one.Months),
+			levels:  numbers(&pins, one.Levels),
+			changes: numbers(&pins, one.Changes),
+		}
 	}
 
 	var result C.restate_NothingOrProblem

@@ -49,6 +49,11 @@ func (j *job) addReturn(kind Kind, quantity, refund, original int64) {
 	j.out = Columns{append(j.out.RestatedCosts, 1), append(j.out.RealMargins, 2), append(j.out.StockValues, 3)}
 }
 
+// useChanges gives the small job's first series as changes, which come to the same levels.
+func (j *job) useChanges() {
+	j.series[0] = Series{Months: []int64{202402, 202403}, Changes: []int64{2500, 6000}}
+}
+
 func TestFillsColumns(t *testing.T) {
 	j := smallJob()
 	if err := j.run(); err != nil {
@@ -77,6 +82,14 @@ func TestFillsColumnsForReturns(t *testing.T) {
 	}
 	if err := j.run(); err != nil || !reflect.DeepEqual(j.out, want) {
 		t.Errorf("got %v and %v, want %v", j.out, err, want)
+	}
+}
+
+func TestFillsColumnsFromChanges(t *testing.T) {
+	levels, changes := smallJob(), smallJob()
+	changes.useChanges()
+	if err := errors.Join(levels.run(), changes.run()); err != nil || !reflect.DeepEqual(changes.out, levels.out) {
+		t.Errorf("got %v and %v, want %v", changes.out, err, levels.out)
 	}
 }
 
@@ -114,6 +127,14 @@ func TestRefusalsLeaveColumnsUntouched(t *testing.T) {
 			"series 1, entry 0: the level isn't positive"},
 		{func(j *job) { j.series[0].Months[1] = 202401 }, Error{Reason: ConflictingLevels, Position: 1},
 			"series 0, entry 1: the month already has another level"},
+		{func(j *job) { j.series[1].Changes = []int64{0, 5000} }, Error{Reason: BadSeries, Series: 1},
+			"series 1 needs at least one month, and either a level for each or a change for each"},
+		{func(j *job) { j.useChanges(); j.series[0].Changes[1] = -10000 }, Error{Reason: BadIndexLevel, Position: 1},
+			"series 0, entry 1: the change is -10000 or lower, a fall of 100% or more"},
+		{func(j *job) { j.useChanges(); j.series[0].Months[1] = 202402 }, Error{Reason: ConflictingLevels, Position: 1},
+			"series 0, entry 1: the month already has another change"},
+		{func(j *job) { j.useChanges(); j.series[0].Months[0] = 202401 }, Error{Reason: MissingMonth, Month: 202402},
+			"the price index has no level for 2024-02"},
 		{func(j *job) { j.series[1].Months[0] = 202404 }, Error{Reason: NoLink, Series: 1, Month: 202404},
 			"series 1 begins in 2024-04, which the one before it lacks"},
 		{func(j *job) { j.Dates[2] = 20240401 }, Error{Reason: MissingMonth, Month: 202404},
@@ -149,9 +170,12 @@ func TestOverlappingColumnsAreRefused(t *testing.T) {
 		"one output used twice": func(j *job) { j.out.RealMargins = j.out.StockValues },
 		"an input as an output": func(j *job) { j.out.RestatedCosts = j.Amounts },
 		"a series as an output": func(j *job) { j.out.RestatedCosts = j.series[0].Levels },
-		"originals as costs":    func(j *job) { j.Originals = j.out.RestatedCosts },
-		"originals as margins":  func(j *job) { j.Originals = j.out.RealMargins },
-		"originals as stock":    func(j *job) { j.Originals = j.out.StockValues },
+		"changes as an output": func(j *job) {
+			j.series[1] = Series{Months: []int64{202404, 202405, 202406}, Changes: j.out.StockValues}
+		},
+		"originals as costs":   func(j *job) { j.Originals = j.out.RestatedCosts },
+		"originals as margins": func(j *job) { j.Originals = j.out.RealMargins },
+		"originals as stock":   func(j *job) { j.Originals = j.out.StockValues },
 	} {
 		if got := refusal(t, spoil); got.Reason != Stopped {
 			t.Errorf("%s: got %v", name, got)

@@ -31,7 +31,7 @@ func inflation(rng *rand.Rand) ([]Series, map[int64]*big.Rat) {
 	changes := make([]*big.Rat, 0, lastMonth)
 	for s := range series {
 		level := 100e12 + rng.Int63n(100e12)
-		series[s] = Series{[]int64{month(s * monthsPerSeries)}, []int64{level}}
+		series[s] = Series{Months: []int64{month(s * monthsPerSeries)}, Levels: []int64{level}}
 		for n := 1; n <= monthsPerSeries; n++ {
 			next := level + rng.Int63n(level/12) - level/100
 			changes = append(changes, big.NewRat(next, level))
@@ -299,7 +299,7 @@ func TestLongChainOfSeries(t *testing.T) {
 		if n >= count/2 {
 			slices.Reverse(levels)
 		}
-		series[n] = Series{[]int64{month(n), month(n + 1)}, levels}
+		series[n] = Series{Months: []int64{month(n), month(n + 1)}, Levels: levels}
 		m.Products = append(m.Products, 1)
 		m.Dates = append(m.Dates, month(n)*100+1)
 		m.Kinds = append(m.Kinds, Purchase)
