@@ -5,7 +5,8 @@ import /restate { restate }
 import /src/movements { Kind, Money, Movements }
 import /src/price_index { Series }
 
-// The model's months are numbered from 1 to 6. A series has a level, or none, for each.
+// The model's months are numbered from 1 to 6. A series has a level or a change, or neither, for
+// each.
 const months = 6
 
 data Row {
@@ -25,6 +26,8 @@ fn Row.is_return(self) -> Bool { @kind is :customer_return | :supplier_return }
 data Books {
   rows: List<Row>,
   series: List<Map<Int, Int>>,
+  // The numbers of the series that give changes. They need the calendar's months to be in a row.
+  of_changes: List<Int> = [],
   closing: Int,
   // The library is given these for the model's months, and this many units for each of the model's.
   // Neither should change a figure.
@@ -42,19 +45,32 @@ type Outcome =
   | bad_original(Int)
   | too_many_returned(Int)
 
-fn start(series: Map<Int, Int>) -> Int { series.keys().min() else panic("a series has a month") }
+fn start(books: Books, number: Int) -> Int {
+  earliest = books.series[number].keys().min() else panic("a series has a month")
+  if books.of_changes.has(number) { earliest - 1 } else { earliest }
+}
 
 // Carries an amount forward through one series after another. Returns none if a level is missing.
 fn carried(books: Books, cents: Int, from: Int) -> i128? {
-  if from < start(books.series[0]) { return none }
+  if from < start(books, 0) { return none }
 
   var top = i128(cents), bottom = i128(1), month = from
   for number, series in books.series {
-    next = books.series.get(number + 1).map(later => start(later)) else months + 1
+    next = if number + 1 < books.series.size { start(books, number + 1) } else { months + 1 }
     if month >= next { continue }
-    bottom *= try series.get(month)
-    month = min(next, books.closing)
-    top *= try series.get(month)
+    if books.of_changes.has(number) {
+      if month != start(books, number) and not series.has(month) { return none }
+      while month < min(next, books.closing) {
+        month += 1
+        top *= 10_000 + try series.get(month)
+        bottom *= 10_000
+      }
+    } else {
+      bottom *= try series.get(month)
+      month = min(next, books.closing)
+      top *= try series.get(month)
+    }
+
     if next > books.closing { break }
   }
 
@@ -163,8 +179,12 @@ fn actual(books: Books) -> Outcome {
   movements = Movements { products, dates, kinds, quantities, amounts, originals }
 
   listed = books.series.map(one => one.map((month, _) => books.calendar[month - 1]))
-  levels = books.series.map(one => one.values())
-  series = List.filled_by(listed.size, at => Series { months: listed[at], levels: levels[at] })
+  given = books.series.map(one => one.values())
+  series = List.filled_by(listed.size, at => if books.of_changes.has(at) {
+    Series { months: listed[at], changes: given[at] }
+  } else {
+    Series { months: listed[at], levels: given[at] }
+  })
 
   stale = List.filled(rows.size, Money(-77))
   var costs = copy stale, margins = copy stale, stock = copy stale
@@ -357,6 +377,53 @@ test "the library agrees with the model on books with returns" {
   expect outcomes["filled, with returns: true"] > 1000
 }
 
+// Turns most of the series into series of changes that begin in the same month, with more gaps. The
+// calendar may run over the end of a year.
+fn with_changes(take books: Books, seed: Int) -> Books {
+  var rng = random.new(seed ^ 0xc4a9)
+  first = 2023 * 12 + rng.below(12)
+  books.calendar = List.filled_by(months, n => (first + n) / 12 * 100 + (first + n) % 12 + 1)
+  starts = List.filled_by(books.series.size, number => start(books, number))
+  for number, begins in starts {
+    if begins == months or rng.below(3) == 0 { continue }
+
+    var changes = Map<Int, Int>()
+    for month in reverse begins + 1..=months {
+      if month == begins + 1 or starts.has(month) or rng.below(6) > 0 {
+        changes[month] = if rng.below(5) == 0 { 0 } else { rng.below(30_000) - 9999 }
+      }
+    }
+
+    books.series[number] = changes
+    books.of_changes.push(number)
+  }
+
+  books
+}
+
+test "the library agrees with the model on series of changes" {
+  var mixed = 0, filled = 0, crossed_gaps = 0
+  for seed in 0..3000 {
+    // With one row, a gap can come between it and closing, or before it.
+    whole = with_changes(with_returns(random_books(seed), seed), seed)
+    purchases = whole.rows.filter(row => row.kind is :purchase)
+    for books in [copy whole, Books { ..whole, rows: copy purchases.first_items(1) }] {
+      expected = modeled(books)
+      expect (seed, actual(books)) == (seed, expected)
+      if expected is :filled(_) and not books.of_changes.is_empty() {
+        if books.of_changes.size < books.series.size { mixed += 1 } else { filled += 1 }
+      }
+
+      ends = books.rows.map(row => row.month) + [books.closing]
+      are_listed =
+        ends.all(month => carried(Books { ..books, closing: month }, 0, month) is not none)
+      if expected is :missing_month and are_listed { crossed_gaps += 1 }
+    }
+  }
+
+  expect mixed > 500 and filled > 500 and crossed_gaps > 100
+}
+
 test "a return never changes the cost or margin of a row that comes before it" {
   var compared = 0
   for seed in 0..500 {
@@ -383,7 +450,7 @@ test "a return never changes the cost or margin of a row that comes before it" {
 
 // The tests above fix their seeds in order to count outcomes. `stet test --for` can vary this one.
 test "the library agrees with the model from any seed" (seed: Int) {
-  for books in [random_books(seed), extreme_books(seed)] {
+  for books in [random_books(seed), extreme_books(seed), with_changes(random_books(seed), seed)] {
     expect actual(books) == modeled(books)
     returns = with_returns(books, seed)
     expect actual(returns) == modeled(returns)
