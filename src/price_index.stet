@@ -29,9 +29,19 @@ const whole = 10_000
 pub type Ratio { pub readonly numerator: Integer, pub readonly denominator: Integer }
   claim @numerator.value() > 0 and @denominator.value() > 0
 
-// A series that has been checked. A month's figure is the level or the change that was given for
-// it.
-type Levels { start: Month, has_changes: Bool, figures: Map<Month, Int> }
+// Adding this to a month gives the same month ten years later.
+const decade = 10_00
+
+// A series that has been checked.
+type Levels {
+  start: Month,
+  has_changes: Bool,
+  // The level or the change that was given for each month.
+  figures: Map<Month, Int>,
+  // For changes, the level at the start and at every decade after it. Each is longer than the last,
+  // so keeping every month's could take gigabytes, and compounding from the start would be slow.
+  decades: List<Ratio> = [],
+}
 
 // `to_first_base` converts a series' levels to the first series' base.
 type Segment { levels: Levels, to_first_base: Ratio }
@@ -94,8 +104,26 @@ fn checked(series: Series, number: Size) -> Levels fails Problem {
     if figures.get_or_insert(month, figure) != figure { fail :conflicting_levels(entry) }
   }
 
-  start = if has_changes { month_before(earliest) } else { earliest }
-  Levels { start, has_changes, figures }
+  if not has_changes { return Levels { start: earliest, has_changes, figures } }
+
+  start = month_before(earliest)
+  latest = series.months.max() else panic("the series has a month")
+  var decades: List<Ratio> = [Ratio.from_int(1)]
+  for done in 0..(latest - start) / decade {
+    from = start + done * decade
+    decades.push(compounded(decades[done], figures, from, from + decade))
+  }
+
+  Levels { start, has_changes, figures, decades }
+}
+
+// Carries the level of month `from` on to month `to`.
+fn compounded(take level: Ratio, changes: Map<Month, Int>, from: Month, to: Month) -> Ratio {
+  for before in from..to {
+    if changes.get(before + 1) is some(change) { level = level.changed_by(change) }
+  }
+
+  level
 }
 
 fn Levels.has(self, month: Month) -> Bool { month == @start or @figures.has(month) }
@@ -106,12 +134,8 @@ fn Levels.get(self, month: Month) -> Ratio? {
   if not @has_changes { return Ratio.from_int(try @figures.get(month)) }
   if not @has(month) { return none }
 
-  var level = Ratio.from_int(1)
-  for before in @start..month {
-    if @figures.get(before + 1) is some(change) { level = level.changed_by(change) }
-  }
-
-  level
+  done = (month - @start) / decade
+  compounded(@decades[done], @figures, @start + done * decade, month)
 }
 
 // Returns a month's level on the first series' base.
