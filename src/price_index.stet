@@ -29,22 +29,23 @@ const whole = 10_000
 pub type Ratio { pub readonly numerator: Integer, pub readonly denominator: Integer }
   claim @numerator.value() > 0 and @denominator.value() > 0
 
+type Level = Int where it > 0
+
 // Adding this to a month gives the same month ten years later.
 const decade = 10_00
 
 // A series that has been checked.
-type Levels {
+type Segment {
   start: Month,
   has_changes: Bool,
   // The level or the change that was given for each month.
   figures: Map<Month, Int>,
-  // For changes, the level at the start and at every decade after it. Each is longer than the last,
-  // so keeping every month's could take gigabytes, and compounding from the start would be slow.
-  decades: List<Ratio> = [],
+  // This converts its levels to the first series' base. A series of changes starts at a level of 1.
+  to_first_base: Ratio,
+  // For changes, the converted level at the start and at every decade after it. Keeping every
+  // month's could take gigabytes, and compounding each from the start would be slow.
+  decades: List<Ratio>,
 }
-
-// `to_first_base` converts a series' levels to the first series' base.
-type Segment { levels: Levels, to_first_base: Ratio }
 
 pub type PriceIndex { pub readonly series: [Series], segments: List<Segment> }
   claim @segments.size == @series.size
@@ -65,31 +66,30 @@ pub fn splice(series: [Series]) -> PriceIndex fails Problem {
     invariant every at, segment in segments { segment.is_from(series, at) }
     invariant every done in 0..number { is_good(series, done) }
 
-    levels = checked(one, number)
-    start = levels.start
+    has_changes = not one.changes.is_empty()
+    if has_changes and not one.levels.is_empty() { fail :bad_series(number) }
+    if one.months.size != max(one.levels.size, one.changes.size) { fail :bad_series(number) }
+    earliest = one.months.min() else fail :bad_series(number)
+    figures = figures_by_month(one, number)
+    start = if has_changes { month_before(earliest) } else { earliest }
     to_first_base = if segments.last() is some(previous) {
-      old_level =
-        previous.levels.get(start) else fail :no_link(Link { series: number, month: start })
-      new_level = levels.get(start) else panic("a series lists its first month")
-      previous.to_first_base.times(old_level.over(new_level))
+      old_level = previous.level(start) else fail :no_link(Link { series: number, month: start })
+      if has_changes { old_level } else { old_level.scaled(1, figures[start]) }
     } else {
-      Ratio.from_int(1)
+      Ratio { numerator: Integer.from_int(1), denominator: Integer.from_int(1) }
     }
 
-    segments.push(Segment { levels, to_first_base })
+    decades = if has_changes { by_decade(to_first_base, figures, start) } else { [] }
+    segments.push(Segment { start, has_changes, figures, to_first_base, decades })
   }
 
   PriceIndex { series, segments }
 }
 
-fn checked(series: Series, number: Size) -> Levels fails Problem {
-  has_changes = not series.changes.is_empty()
-  if has_changes and not series.levels.is_empty() { fail :bad_series(number) }
-  given = if has_changes { series.changes } else { series.levels }
-  if series.months.size != given.size { fail :bad_series(number) }
-  earliest = series.months.min() else fail :bad_series(number)
-
-  too_low = if has_changes { -whole } else { 0 }
+fn figures_by_month(series: Series, number: Size) -> Map<Month, Int> fails Problem {
+  is_change = not series.changes.is_empty()
+  given = if is_change { series.changes } else { series.levels }
+  too_low = if is_change { -whole } else { 0 }
   var figures = Map<Month, Int>()
   for position, month in series.months {
     invariant every at in 0..position { figures.get(series.months[at]) == given[at] }
@@ -97,28 +97,30 @@ fn checked(series: Series, number: Size) -> Levels fails Problem {
       if figures.has(known) { series.months[..position].has(known) }
     }
 
-    entry = Entry { series: number, position, is_change: has_changes }
+    entry = Entry { series: number, position, is_change }
     if not is_month(month) { fail :bad_index_month(entry) }
     figure = given[position]
     if figure <= too_low { fail :bad_index_level(entry) }
     if figures.get_or_insert(month, figure) != figure { fail :conflicting_levels(entry) }
   }
 
-  if not has_changes { return Levels { start: earliest, has_changes, figures } }
-
-  start = month_before(earliest)
-  latest = series.months.max() else panic("the series has a month")
-  var decades: List<Ratio> = [Ratio.from_int(1)]
-  for done in 0..(latest - start) / decade {
-    from = start + done * decade
-    decades.push(compounded(decades[done], figures, from, from + decade))
-  }
-
-  Levels { start, has_changes, figures, decades }
+  figures
 }
 
-// Carries the level of month `from` on to month `to`.
-fn compounded(take level: Ratio, changes: Map<Month, Int>, from: Month, to: Month) -> Ratio {
+// Returns the level of month `start`, and of each decade after it that the changes reach.
+fn by_decade(first: Ratio, changes: Map<Month, Int>, start: Month) -> List<Ratio> {
+  last = changes.keys().max() else start
+  var decades: List<Ratio> = [first]
+  for done in 0..(last - start) / decade {
+    from = start + done * decade
+    decades.push(carried(decades[done], changes, from, from + decade))
+  }
+
+  decades
+}
+
+// Carries the level of month `from` through the changes up to month `to`.
+fn carried(take level: Ratio, changes: Map<Month, Int>, from: Month, to: Month) -> Ratio {
   for before in from..to {
     if changes.get(before + 1) is some(change) { level = level.changed_by(change) }
   }
@@ -126,19 +128,19 @@ fn compounded(take level: Ratio, changes: Map<Month, Int>, from: Month, to: Mont
   level
 }
 
-fn Levels.has(self, month: Month) -> Bool { month == @start or @figures.has(month) }
+fn Segment.has(self, month: Month) -> Bool { month == @start or @figures.has(month) }
 
-// Returns a month's level on the series' own base. Levels on either side of a gap in the changes
-// can't be compared, so see `first_gap`.
-fn Levels.get(self, month: Month) -> Ratio? {
-  if not @has_changes { return Ratio.from_int(try @figures.get(month)) }
+// Returns a month's level on the first series' base, if this series lists it.
+fn Segment.level(self, month: Month) -> Ratio? {
+  if not @has_changes { return @to_first_base.scaled(try @figures.get(month), 1) }
   if not @has(month) { return none }
 
   done = (month - @start) / decade
-  compounded(@decades[done], @figures, @start + done * decade, month)
+  carried(@decades[done], @figures, @start + done * decade, month)
 }
 
-// Returns a month's level on the first series' base.
+// Returns a month's level on the first series' base. Two levels can only be compared if `first_gap`
+// finds none between them.
 pub fn PriceIndex.level(self, month: Month) -> Ratio fails Problem {
   claim succeeds == has_month(@series, month)
   claim if succeeds {
@@ -147,31 +149,26 @@ pub fn PriceIndex.level(self, month: Month) -> Ratio fails Problem {
 
   // An older series may list a month that this one lacks. But two indexes drift apart after their
   // link, so its figure would only be a guess.
-  at = @segments.find_last_where(segment => segment.levels.start <= month)
-    else fail :missing_month(month)
-  segment = @segments[at]
-  level = segment.levels.get(month) else fail :missing_month(month)
-  segment.to_first_base.times(level)
+  at = @segments.find_last_where(segment => segment.start <= month) else fail :missing_month(month)
+  @segments[at].level(month) else fail :missing_month(month)
 }
 
 // Returns the first month in `from..to` for which a series of changes is in force, but has no
 // change. Money can't be carried across that month, since its change would have to be guessed.
 pub fn PriceIndex.first_gap(self, from: Month, to: Month) -> Month? {
   for at, segment in @segments {
-    if not segment.levels.has_changes { continue }
-    end = if @segments.get(at + 1) is some(next) { min(next.levels.start, to) } else { to }
-    for month in max(segment.levels.start, from)..end {
-      if is_month(month) and not segment.levels.has(month) { return month }
+    if not segment.has_changes { continue }
+    end = if @segments.get(at + 1) is some(next) { min(next.start, to) } else { to }
+    for month in max(segment.start, from)..end {
+      if is_month(month) and not segment.has(month) { return month }
     }
   }
 
   none
 }
 
-fn Ratio.from_int(n: Int) -> Ratio {
-  proved require n > 0
-
-  Ratio { numerator: Integer.from_int(n), denominator: Integer.from_int(1) }
+fn Ratio.scaled(self, times: Level, over: Level) -> Ratio {
+  Ratio { numerator: @numerator.mul_int(times), denominator: @denominator.mul_int(over) }
 }
 
 fn Ratio.changed_by(self, change: Int) -> Ratio {
@@ -180,13 +177,6 @@ fn Ratio.changed_by(self, change: Int) -> Ratio {
   // The sum may not fit in an Int.
   growth = Integer.from_int(change).add_int(whole)
   Ratio { numerator: @numerator.mul(growth), denominator: @denominator.mul_int(whole) }
-}
-
-fn Ratio.times(self, other: Ratio) -> Ratio {
-  Ratio {
-    numerator: @numerator.mul(other.numerator),
-    denominator: @denominator.mul(other.denominator),
-  }
 }
 
 pub fn Ratio.over(self, other: Ratio) -> Ratio {

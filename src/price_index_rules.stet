@@ -183,8 +183,8 @@ spec fn has_levels_of(levels: Map<Month, Int>, series: Series) -> Bool {
 
 spec fn Segment.is_from(self, series: [Series], number: Int) -> Bool {
   0 <= number < series.size
-    and @levels.start == series[number].start()
-    and has_levels_of(@levels.figures, series[number])
+    and @start == series[number].start()
+    and has_levels_of(@figures, series[number])
     and @to_first_base.is_exactly(older_links(series, number), newer_links(series, number))
 }
 
