@@ -9,7 +9,9 @@ import ./src/costing
 import ./src/fifo
 import ./src/ledger
 import ./src/movements { Kind, Money, Movement, Movements, are_linked, is_return }
-import ./src/price_index { Ratio, Series, has_month, is_factor, is_restated, restated_cents }
+import ./src/price_index {
+  Ratio, Series, has_month, has_no_gap, is_factor, is_restated, restated_cents,
+}
 import ./src/problem { Problem }
 
 // Fills three columns, with a row for each movement, in the money of the closing month:
@@ -67,6 +69,11 @@ export fn restate(
     has_month(series, closing) and every date in movements.dates { has_month(series, date / 100) }
   }
 
+  // Nor is a missing change taken to be 0.
+  claim if succeeds {
+    every date in movements.dates { has_no_gap(series, date / 100, closing) }
+  }
+
   claim if fails :missing_month(month) { not has_month(series, month) }
 
   // **Right to the nearest cent.** A purchase has no margin, so this is its cost. For a sale, it's
@@ -84,8 +91,8 @@ export fn restate(
   }
 
   // A change of base isn't inflation. If one series covers the time from a movement to closing, the
-  // amount follows its own two levels. This doesn't use the rule for links, so it would catch a
-  // mistake there.
+  // amount follows its own two levels, or its changes in between. This doesn't use the rule for
+  // links, so it would catch a mistake there.
   claim if succeeds {
     every row, amount in movements.amounts {
       price_index.follows_own_series(
@@ -309,6 +316,7 @@ spec fn is_in_closing_money(
   month = original.date / 100
   row == Movement { ..original, amount: row.amount }
     and has_month(series, month)
+    and has_no_gap(series, month, closing)
     and is_restated(row.amount.units, original.amount.units, series, month, closing)
     and row.amount.units == restated_cents(original.amount.units, series, month, closing)
 }
@@ -329,8 +337,10 @@ fn in_closing_money(take rows: List<Movement>, series: [Series], closing: Month)
 
   claim if fails problem {
     match problem {
-      :missing_month(month) => not has_month(series, month)
-        and (month == closing or any row in old rows { row.date / 100 == month })
+      :missing_month(month) => (month == closing and not has_month(series, month))
+        or any row in old rows {
+          price_index.would_guess(series, row.date / 100, closing, month)
+        }
       :overflow(at) => (old rows).get(at) is some(row)
         and restated_cents(row.amount.units, series, row.date / 100, closing) >= 1 << 63
       else => price_index.has_problem(series, problem)
@@ -342,7 +352,9 @@ fn in_closing_money(take rows: List<Movement>, series: [Series], closing: Month)
   var factors = Map<Month, Ratio>()
   for at, edit row in rows {
     invariant every month, factor in factors {
-      has_month(series, month) and is_factor(factor, series, month, closing)
+      has_month(series, month)
+        and has_no_gap(series, month, closing)
+        and is_factor(factor, series, month, closing)
     }
 
     invariant every done in 0..at {

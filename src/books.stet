@@ -5,7 +5,7 @@ part books_proofs
 import ./costing { Row }
 import ./ledger
 import ./movements { Kind, Money, Movements, is_return }
-import ./price_index { Series, has_month }
+import ./price_index { Series, has_month, would_guess }
 import ./problem { Problem }
 import ./sums
 
@@ -50,8 +50,8 @@ pub spec fn has_problem(
 ) -> Bool {
   rows = restated(movements, series, closing)
   match problem {
-    :missing_month(month) => not has_month(series, month)
-      and (month == closing or any date in movements.dates { date / 100 == month })
+    :missing_month(month) => (month == closing and not has_month(series, month))
+      or any date in movements.dates { would_guess(series, date / 100, closing, month) }
     :not_held(at) => ledger.is_short(rows, at)
     :too_many_returned(at) => ledger.is_too_many(rows, at)
     :overflow(at) =>

@@ -26,6 +26,7 @@ pub fn month_of(date: Date) -> Month { date / 100 }
 
 pub fn month_before(month: Month) -> Month {
   proved require is_real_month(month)
+  claim result == real_month_before(month)
 
   if month % 100 == 1 { month - 1_00 + 11 } else { month - 1 }
 }
@@ -36,6 +37,19 @@ pub fn month_text(month: Month) -> Text { "{month / 100}-{(month % 100).zero_pad
 // The Gregorian calendar from the year 1000 to 9999, for claims to use.
 pub spec fn is_real_month(month: Int) -> Bool {
   1000 <= month / 100 <= 9999 and 1 <= month % 100 <= 12
+}
+
+// How many months `to` comes after `from`.
+pub spec fn months_between(from: Int, to: Int) -> Int {
+  12 * (to / 100 - from / 100) + to % 100 - from % 100
+}
+
+pub spec fn real_month_before(month: Int) -> Int {
+  claim if is_real_month(month) {
+    months_between(result, month) == 1 and 1 <= result % 100 <= 12
+  }
+
+  if month % 100 == 1 { month - 89 } else { month - 1 }
 }
 
 pub spec fn is_real_date(date: Int) -> Bool {

@@ -62,6 +62,11 @@ pub fn Movements.has_size(self, size: Size) -> Bool {
 // Returns the rows, or fails at the first that can't be part of the books at `closing`.
 pub fn Movements.rows(self, closing: Month) -> List<Movement> fails Problem {
   claim if succeeds { @has_rows(result) and are_linked(result) }
+  claim if succeeds {
+    is_real_month(closing)
+      and every date in @dates { is_real_month(date / 100) and date / 100 <= closing }
+  }
+
   claim if fails problem { @has_problem(closing, problem) }
   claim if succeeds {
     every problem: Problem { not @has_problem(closing, problem) }

@@ -6,7 +6,9 @@
 part price_index_rules
 
 import big { Integer }
-import ./calendar { Month, is_month, is_real_month, month_before }
+import ./calendar {
+  Month, is_month, is_real_month, month_before, months_between, real_month_before,
+}
 import ./movements { Amount, Money }
 import ./problem { Entry, Link, Problem }
 
@@ -34,21 +36,26 @@ type Level = Int where it > 0
 // Adding this to a month gives the same month ten years later.
 const decade = 10_00
 
+// The level or the change that a good series gives for each month.
+type Figures { series: ProofOnly<Series>, by_month: Map<Month, Int> }
+  claim @series.is_good() and has_figures_of(@by_month, @series)
+
 // A series that has been checked.
 type Segment {
   start: Month,
   has_changes: Bool,
-  // The level or the change that was given for each month.
-  figures: Map<Month, Int>,
+  figures: Figures,
   // This converts its levels to the first series' base. A series of changes starts at a level of 1.
   to_first_base: Ratio,
   // For changes, the converted level at the start and at every decade after it. Keeping every
   // month's could take gigabytes, and compounding each from the start would be slow.
   decades: List<Ratio>,
 }
+  claim @start == @figures.series.start() and @has_changes == @figures.series.has_changes()
+  claim if @has_changes { @figures.series.has_decades(@to_first_base, @decades) }
 
 pub type PriceIndex { pub readonly series: [Series], segments: List<Segment> }
-  claim @segments.size == @series.size
+  claim @segments.size == @series.size and are_good(@series)
   claim every number, segment in @segments { segment.is_from(@series, number) }
 
 pub fn splice(series: [Series]) -> PriceIndex fails Problem {
@@ -70,23 +77,31 @@ pub fn splice(series: [Series]) -> PriceIndex fails Problem {
     if has_changes and not one.levels.is_empty() { fail :bad_series(number) }
     if one.months.size != max(one.levels.size, one.changes.size) { fail :bad_series(number) }
     earliest = one.months.min() else fail :bad_series(number)
-    figures = figures_by_month(one, number)
+    figures = figures_of(one, number)
     start = if has_changes { month_before(earliest) } else { earliest }
     to_first_base = if segments.last() is some(previous) {
       old_level = previous.level(start) else fail :no_link(Link { series: number, month: start })
-      if has_changes { old_level } else { old_level.scaled(1, figures[start]) }
+      if has_changes { old_level } else { old_level.scaled(1, figures.by_month[start]) }
     } else {
       Ratio { numerator: Integer.from_int(1), denominator: Integer.from_int(1) }
     }
 
-    decades = if has_changes { by_decade(to_first_base, figures, start) } else { [] }
+    decades = if has_changes { figures.by_decade(to_first_base, start) } else { [] }
     segments.push(Segment { start, has_changes, figures, to_first_base, decades })
   }
 
   PriceIndex { series, segments }
 }
 
-fn figures_by_month(series: Series, number: Size) -> Map<Month, Int> fails Problem {
+fn figures_of(series: Series, number: Size) -> Figures fails Problem {
+  proved require series.is_well_formed()
+  claim if succeeds { identical(result.series, series) }
+  claim if fails problem {
+    problem is :bad_index_month(entry) | :bad_index_level(entry) | :conflicting_levels(entry)
+      and entry.series == number
+      and series.has_bad_entry(entry, problem)
+  }
+
   is_change = not series.changes.is_empty()
   given = if is_change { series.changes } else { series.levels }
   too_low = if is_change { -whole } else { 0 }
@@ -104,39 +119,67 @@ fn figures_by_month(series: Series, number: Size) -> Map<Month, Int> fails Probl
     if figures.get_or_insert(month, figure) != figure { fail :conflicting_levels(entry) }
   }
 
-  figures
+  Figures { series: proof_only(series), by_month: figures }
 }
 
 // Returns the level of month `start`, and of each decade after it that the changes reach.
-fn by_decade(first: Ratio, changes: Map<Month, Int>, start: Month) -> List<Ratio> {
-  last = changes.keys().max() else start
+fn Figures.by_decade(self, first: Ratio, start: Month) -> List<Ratio> {
+  proved require @series.has_changes() and start == @series.start()
+  claim @series.has_decades(first, result)
+
+  last = @by_month.keys().max() else start
   var decades: List<Ratio> = [first]
   for done in 0..(last - start) / decade {
+    invariant decades.size == done + 1
+    invariant every at, level in decades {
+      @series.carries(first, start, start + at * decade, level)
+    }
+
     from = start + done * decade
-    decades.push(carried(decades[done], changes, from, from + decade))
+    proof carries_on(@series, start, from, from + decade)
+    decades.push(@carried(decades[done], from, from + decade))
   }
 
   decades
 }
 
 // Carries the level of month `from` through the changes up to month `to`.
-fn carried(take level: Ratio, changes: Map<Month, Int>, from: Month, to: Month) -> Ratio {
+fn Figures.carried(self, take level: Ratio, from: Month, to: Month) -> Ratio {
+  proved require @series.has_changes() and from <= to
+  claim @series.carries(old level, from, to, result)
+
   for before in from..to {
-    if changes.get(before + 1) is some(change) { level = level.changed_by(change) }
+    invariant @series.carries(old level, from, before, level)
+
+    if @by_month.get(before + 1) is some(change) { level = level.changed_by(change) }
   }
 
   level
 }
 
-fn Segment.has(self, month: Month) -> Bool { month == @start or @figures.has(month) }
+fn Segment.has(self, month: Month) -> Bool { month == @start or @figures.by_month.has(month) }
 
 // Returns a month's level on the first series' base, if this series lists it.
 fn Segment.level(self, month: Month) -> Ratio? {
-  if not @has_changes { return @to_first_base.scaled(try @figures.get(month), 1) }
+  spec series = @figures.series
+  claim (result is not none) == series.lists(month)
+  claim if result is some(level) {
+    level.is_exactly(
+      @to_first_base.numerator.value() * series.numerator(month),
+      @to_first_base.denominator.value() * series.denominator(month),
+    )
+  }
+
+  if not @has_changes {
+    return @to_first_base.scaled(try @figures.by_month.get(month), 1)
+  }
+
   if not @has(month) { return none }
 
   done = (month - @start) / decade
-  carried(@decades[done], @figures, @start + done * decade, month)
+  from = @start + done * decade
+  proof carries_on(series, @start, from, month)
+  @figures.carried(@decades[done], from, month)
 }
 
 // Returns a month's level on the first series' base. Two levels can only be compared if `first_gap`
@@ -156,10 +199,23 @@ pub fn PriceIndex.level(self, month: Month) -> Ratio fails Problem {
 // Returns the first month in `from..to` for which a series of changes is in force, but has no
 // change. Money can't be carried across that month, since its change would have to be guessed.
 pub fn PriceIndex.first_gap(self, from: Month, to: Month) -> Month? {
+  claim if result is some(gap) {
+    from <= gap < to and is_gap(@series, gap) and has_no_gap(@series, from, gap)
+  } else {
+    has_no_gap(@series, from, to)
+  }
+
+  proof starts_are_in_order(@series, @series.size)
   for at, segment in @segments {
+    invariant every month in from..to {
+      if in_force(@series, month) < at { not is_gap(@series, month) }
+    }
+
     if not segment.has_changes { continue }
     end = if @segments.get(at + 1) is some(next) { min(next.start, to) } else { to }
     for month in max(segment.start, from)..end {
+      invariant every done in max(segment.start, from)..month { not is_gap(@series, done) }
+
       if is_month(month) and not segment.has(month) { return month }
     }
   }
