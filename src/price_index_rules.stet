@@ -206,15 +206,10 @@ pub proof fn links_cancel(restated: Int, cents: Int, series: [Series], from: Int
     new_level = if last == at { 1 } else { series[last].numerator(to) }
     links = older_links(series, at) * newer_links(series, at) * new_level
     prove factor_numerator(series, from, to) == links * top
-        and factor_denominator(series, from, to) == links * bottom by {
-      cases last == at
-    }
+      and factor_denominator(series, from, to) == links * bottom
 
     if own.has_changes() {
-      starts_are_in_order(series, series.size)
       prove every month in from..to { in_force(series, month) == at }
-      prove own.lists(to)
-      prove own.has_every_month(from, to)
       changes_cancel(restated, cents, own, from, to, links)
     } else {
       factor_cancels(restated, cents, links, own.given(to), own.given(from))
@@ -375,9 +370,5 @@ proof fn starts_are_in_order(series: [Series], count: Int) {
 
   decreases count
 
-  if count > 1 {
-    starts_are_in_order(series, count - 1)
-    prove is_good(series, count - 1)
-    prove series[count - 2].start() <= series[count - 1].start()
-  }
+  if count > 1 { starts_are_in_order(series, count - 1) }
 }
