@@ -1,7 +1,7 @@
 # Notes
 
 ## Open questions
-- **Should a series of changes be able to skip a month?** The ticket compounds "its months in date order", and says that a gap only matters if something falls in it. With changes for February, April and May, that would restate January's money as if March's change were 0, which is a guess. Rule 2 outranks the ticket, so that call is refused, with March as the missing month. April's money doesn't need March, and is restated as the ticket says. If prices didn't move in a month, give it a change of 0.
+- **Should a series of changes be able to skip a month?** The ticket compounds "its months in date order", and keeps the rule that a gap only matters if something falls in it. With changes for February, April and May, that would restate January's money as if March's change were 0, which is a guess. Rule 2 outranks the ticket, so that call is refused, with March as the missing month. April's money doesn't need March, and is restated as the ticket says. If prices didn't move in a month, give it a change of 0.
 
 ## Rules that must always hold
 1. **No cent is lost or made up.** For each product, the restated costs of sales and customer returns, plus the remaining stock, equal the restated costs of purchases and supplier returns.

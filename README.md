@@ -57,9 +57,35 @@ Each output column has a row for each movement, in cents of the closing month:
 
 - **Movements** may be in any order, but none may be after the closing month. Pass each product's whole history, or enter its opening stock as purchases with their original dates. For fractions of a unit, count in a smaller one, such as grams.
 - **A return's** amount is what was refunded, and its original is the row of the sale or purchase that it reverses, counted from 0. Other rows ignore `Originals`, and books without returns may leave it out. A customer return puts units back into the purchases that its sale took them from, the last taken first, or with a quantity of 0 it's a credit note. A supplier return takes what's left of its own purchase, and any more from the oldest held.
-- **Each series** takes over at its own first month, which the series before it has to list too. If a new series begins in January on a base of December = 100, add that December. Levels are whole numbers: drop the decimal point, keeping the same number of places throughout a series.
+- **Each series** takes over at its own first month, which the series before it has to list too. If a new series begins in January on a base of December = 100, add that December. Levels are whole numbers: drop the decimal point, keeping the same number of places throughout a series. A series may give [changes](#monthly-percentages) in place of levels.
 - **An error** is a `*restate.Error`, whose `Reason` and other fields say which row, series or month is at fault. [errors.go](hosts/go/errors.go) lists them.
 - **Size.** A million movements took about 0.6 s, and ten million about 8 s and under 2 GB, counting the columns. A million with a tenth of them returns took about 0.8 s, or up to 1.6 s in books that were made to be slow, such as those whose whole stock keeps being sold and returned. Time and memory grow with the square of the number of series or faster, which only shows in the thousands: 4,800 with 19-digit levels took 9 s and 0.6 GB.
+
+### Monthly percentages
+A series may give each month's change, in hundredths of a percent. So 25.5% is 2550, and a fall of 1% is -100. Changes are compounded exactly, and no level is rounded.
+
+```go
+movements := restate.Movements{
+	Products:   []int64{7},
+	Dates:      []int64{20231215},
+	Kinds:      []restate.Kind{restate.Purchase},
+	Quantities: []int64{1},
+	Amounts:    []int64{10_000_000_00},
+}
+series := []restate.Series{{ // It begins in December 2023.
+	Months:  []int64{202401, 202402, 202403, 202404, 202405},
+	Changes: []int64{2060, 1320, 1100, 880, 420}, // 20.6%, 13.2% and so on.
+}}
+out := restate.NewColumns(1)
+if err := restate.Restate(movements, series, 202405, out); err != nil {
+	log.Fatal(err)
+}
+fmt.Println(out.RestatedCosts)
+// [1717961108]
+```
+- **Its first month** is the one before its earliest change, so that's the month that the series before it has to list. A call may mix series of changes and of levels, but one series can't have both.
+- **Give every month a change,** even if it's 0. If the series skips a month between a movement and closing, while it's in force, the call is refused with `MissingMonth`.
+- **Size.** A million movements took about 0.9 s with 20 years of changes, and 3 s with a century. Time and memory grow with the number of changes times the number of months that have movements, or faster: 12,000 of each took 19 s and 0.7 GB. Changes for all 9,000 years of the calendar took 3 s, with movements in ten months.
 
 [NOTES.md](NOTES.md) has the smaller rules, such as the order in which one day's rows count.
 
@@ -69,8 +95,8 @@ These hold for every input to `restate` in [restate.stet](restate.stet), which i
 **The figures**
 - For each product, the restated costs of sales and customer returns, plus the remaining stock, equal the restated costs of purchases and supplier returns, to the cent.
 - Returns against a row never total more than its quantity, and no purchase ever has more left than was bought, or less than nothing.
-- A purchase's restated cost, what a sale brought in and what a return refunded, as their costs and margins give them, are the exact spliced value to the nearest cent. [price_index_rules.stet](src/price_index_rules.stet) says what splicing means.
-- An amount follows just the two levels of its own series, if that's still in force at closing, or if the closing month is the link at which the very next one comes into force. So that change of base doesn't show as inflation.
+- A purchase's restated cost, what a sale brought in and what a return refunded, as their costs and margins give them, are the exact spliced value to the nearest cent. [price_index_rules.stet](src/price_index_rules.stet) says what splicing and compounding mean.
+- An amount follows just its own series, if that's still in force at closing, or if the closing month is the link at which the very next one comes into force. It goes by that series' two levels, or by its change for each calendar month after the amount's own, up to closing. So that change of base doesn't show as inflation.
 - Each sale and return moves the units that its turn calls for, and its cost comes from the change in the stock's value. What's left of a purchase is its units' share of its cost, to the nearest cent. [ledger.stet](src/ledger.stet) gives the rule, which fixes every cost, margin and stock value.
 - The value per unit that a sale or a return moves is no less than the restated cost of the cheapest purchase of its product up to that day, rounded down to a cent, and no more than that of the most expensive, rounded up.
 - A return's cost is never positive, and no other cost is negative. What's left of a purchase is worth between nothing and what it cost.
@@ -78,7 +104,7 @@ These hold for every input to `restate` in [restate.stet](restate.stet), which i
 **Refusals**
 - A refused call leaves all three columns untouched.
 - A call succeeds if and only if it has none of these problems: columns of different lengths; a bad closing month, date, quantity, amount or original; a movement after closing; a malformed or unlinked series; a missing month; a sale or supplier return of more than is held at its turn; too many units returned; or an overflow. A refusal names a problem that's really there, at the row, series or month that it gives. [books.stet](src/books.stet) leads to each one's definition.
-- A month is missing if it's the closing month or a movement's, and the series in force then doesn't list it. So no month is guessed.
+- A month is missing if it's the closing month or a movement's, and the series in force then doesn't list it. It's also missing if it comes between a movement and closing, and the series in force then gives changes, but doesn't list it. So no month is guessed.
 - An overflow is a restated amount, or the value that one sale or return moves, of more than 2^63 - 1 cents.
 - A call only succeeds if no product's stock ends any day below zero.
 - A row that's reported as not held, or as returning too many, is the first such row in turn, of the lowest-numbered product that has one.
@@ -97,8 +123,9 @@ Every call ends, and none panics, unless memory runs out.
 
 ## What's only tested
 - That the proved rules are the ones that were meant. All three columns are compared with a model that moves one unit at a time, on 6,000 random sets of books without returns and 12,000 with returns added, and on more with `stet test --for 5m`. Half of them have dates from the years 1000 to 9999, and quantities and amounts up to the limit.
+- Series of changes, alone and mixed with levels, are compared with that model on 6,000 more, many of which have gaps. Examples check which of several skipped months is named.
 - That taking a return out of the books doesn't change the cost or margin of a row that comes before it.
-- The built library, called from Go. All three columns are compared with a model in Go's big integers, on a million movements and on 20,000 small sets of books with numbers of any size, both with and without returns. A million rows with returns have to take less than 20 s. One test has a chain of 1,200 series.
+- The built library, called from Go. All three columns are compared with a model in Go's big integers, on a million movements and on 20,000 small sets of books with numbers of any size, both with and without returns. A million rows with returns have to take less than 20 s. One test has a chain of 1,200 series. Others have a million movements with 20 years of changes, and a series with a change for every month up to the year 9999.
 - The Go wrapper: each error's fields and wording, calls from several goroutines, and each column in each kind of memory, such as a struct's array or a mapping.
 - A job in a module of its own, with and without `go mod vendor`.
 
