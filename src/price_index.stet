@@ -86,6 +86,9 @@ pub fn splice(series: [Series]) -> PriceIndex fails Problem {
       Ratio { numerator: Integer.from_int(1), denominator: Integer.from_int(1) }
     }
 
+    // This step keeps the proof of the loop's invariant steady.
+    prove to_first_base.is_exactly(older_links(series, number), newer_links(series, number))
+
     decades = if has_changes { figures.by_decade(to_first_base, start) } else { [] }
     segments.push(Segment { start, has_changes, figures, to_first_base, decades })
   }
