@@ -90,15 +90,15 @@ fmt.Println(out.RestatedCosts)
 [NOTES.md](NOTES.md) has the smaller rules, such as the order in which one day's rows count.
 
 ## What's proved
-These hold for every input to `restate` in [restate.stet](restate.stet), which is the function that Go calls.
+These hold for every input to `restate` in [restate.stet](restate.stet), which is the function that Go calls. A product's rows take *turns* by date, and within a day in the order that [NOTES.md](NOTES.md) gives. The series *in force* in a month is the last one that has begun by then.
 
 **The figures**
 - For each product, the restated costs of sales and customer returns, plus the remaining stock, equal the restated costs of purchases and supplier returns, to the cent.
 - Returns against a row never total more than its quantity, and no purchase ever has more left than was bought, or less than nothing.
-- A purchase's restated cost, what a sale brought in and what a return refunded, as their costs and margins give them, are the exact spliced value to the nearest cent. [price_index_rules.stet](src/price_index_rules.stet) says what splicing and compounding mean.
-- An amount follows just its own series, if that's still in force at closing, or if the closing month is the link at which the very next one comes into force. It goes by that series' two levels, or by its change for each calendar month after the amount's own, up to closing. So that change of base doesn't show as inflation.
-- Each sale and return moves the units that its turn calls for, and its cost comes from the change in the stock's value. What's left of a purchase is its units' share of its cost, to the nearest cent. [ledger.stet](src/ledger.stet) gives the rule, which fixes every cost, margin and stock value.
-- The value per unit that a sale or a return moves is no less than the restated cost of the cheapest purchase of its product up to that day, rounded down to a cent, and no more than that of the most expensive, rounded up.
+- What was paid, received or refunded in each row is restated to the nearest cent, and no level or link is rounded. A margin is the difference between that and the value of the row's goods. [price_index_rules.stet](src/price_index_rules.stet) says what splicing and compounding mean.
+- If one series is in force from an amount's month until closing, the amount follows that series alone: its levels for those two months, or its change for each month after the amount's own. That still holds if the next series takes over in the closing month, so its new base doesn't show as inflation.
+- A sale takes the oldest units held at its turn, and a return moves the units [described above](#call-it-from-go). Each one's cost comes from the change in the stock's value. What's left of a purchase is its units' share of its cost, to the nearest cent. [ledger.stet](src/ledger.stet) gives the rule, which fixes every cost, margin and stock value.
+- A sale or a return values its units, on average, between the lowest and the highest restated cost per unit of that product's purchases up to that day. The lowest is rounded down to a cent, and the highest up.
 - A return's cost is never positive, and no other cost is negative. What's left of a purchase is worth between nothing and what it cost.
 
 **Refusals**
@@ -106,7 +106,7 @@ These hold for every input to `restate` in [restate.stet](restate.stet), which i
 - A call succeeds if and only if it has none of these problems: columns of different lengths; a bad closing month, date, quantity, amount or original; a movement after closing; a malformed or unlinked series; a missing month; a sale or supplier return of more than is held at its turn; too many units returned; or an overflow. A refusal names a problem that's really there, at the row, series or month that it gives. [books.stet](src/books.stet) leads to each one's definition.
 - A month is missing if it's the closing month or a movement's, and the series in force then doesn't list it. It's also missing if it comes between a movement and closing, and the series in force then gives changes, but doesn't list it. So no month is guessed.
 - An overflow is a restated amount, or the value that one sale or return moves, of more than 2^63 - 1 cents.
-- A call only succeeds if no product's stock ends any day below zero.
+- A call only succeeds if no product's stock ends any day below zero. That isn't always enough in books with returns, where a sale can be short at its turn, before a return later that day.
 - A row that's reported as not held, or as returning too many, is the first such row in turn, of the lowest-numbered product that has one.
 
 **Also, in books without returns**
@@ -117,6 +117,8 @@ These hold for every input to `restate` in [restate.stet](restate.stet), which i
 Every call ends, and none panics, unless memory runs out.
 
 ### Where the proofs stop
+- A sale's or a return's cost and margin aren't promised to the nearest cent. Each purchase is rounded first, and those roundings add up in a row that draws on many. [NOTES.md](NOTES.md) has an example.
+- The proofs don't cover a call that Go reports as `BadKind` or `Stopped`. That the columns are untouched after an unknown kind or shared memory is only tested, and running out of memory isn't tested.
 - They rely on Stet's own libraries, such as its big integers, its calendar and its sort. Some of that code is assumed to work as its authors say.
 - They say nothing of time or memory, of the Go wrapper, or of an error's wording.
 - If books have problems of several kinds, they don't say which is reported.
