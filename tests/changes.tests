@@ -36,8 +36,8 @@ fn cost(date: Int, amount: Money, series: [Series]) -> Money {
   columns.costs[0]
 }
 
-fn message(series: Series) -> Text {
-  _ = filled(books, [series]) catch problem { return describe(problem) }
+fn message(series: [Series]) -> Text {
+  _ = filled(books, series) catch problem { return describe(problem) }
   "accepted"
 }
 
@@ -121,7 +121,8 @@ test "a change of -10000 or lower is a bad level" {
     is_change: true,
   })
 
-  expect message(bad) == "series 0, entry 1: the change is -10000 or lower, a fall of 100% or more"
+  expect message([bad])
+    == "series 0, entry 1: the change is -10000 or lower, a fall of 100% or more"
 }
 
 test "a month that's repeated with another change conflicts" {
@@ -136,7 +137,7 @@ test "a month that's repeated with another change conflicts" {
     is_change: true,
   })
 
-  expect message(bad) == "series 0, entry 4: the month already has another change"
+  expect message([bad]) == "series 0, entry 4: the month already has another change"
 }
 
 test "a series with both levels and changes, neither, or the wrong number is malformed" {
@@ -151,7 +152,7 @@ test "a series with both levels and changes, neither, or the wrong number is mal
   )
 
   expect filled(books, [bad]) fails :bad_series(0)
-  expect message(bad)
+  expect message([bad])
     == "series 0 needs at least one month, and either a level for each or a change for each"
 }
 
@@ -200,4 +201,17 @@ test "a gap before every movement, after closing or after a link doesn't matter"
 
 test "a link can't be in a gap" {
   expect filled([], [without_march, from_march]) fails :no_link(Link { series: 1, month: 2024_03 })
+}
+
+const index_levels = Series {
+  months: [2024_01, 2024_02, 2024_03, 2024_04, 2024_05],
+  levels: [100, 125, 160, 200, 250],
+}
+
+// These begin in January too.
+const tenths = Series { ..index, changes: [1000, 1000, 1000, 1000] }
+
+test "a caller is told that two series begin in the same month" {
+  series = each([index_levels, tenths], [tenths, index_levels])
+  expect message(series) == "series 1 and the one before it both begin in 2024-01"
 }
