@@ -76,6 +76,9 @@ export fn restate(
 
   claim if fails :missing_month(month) { not has_month(series, month) }
 
+  // **No series is ignored,** unless it lists just one month, and so says nothing of inflation.
+  claim if succeeds { price_index.are_all_used(series) }
+
   // **Right to the nearest cent.** A purchase has no margin, so this is its cost. For a sale, it's
   // what the sale brought in, and for a return, it's the refund.
   claim if succeeds {

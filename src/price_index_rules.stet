@@ -91,6 +91,15 @@ pub spec fn has_month(series: [Series], month: Int) -> Bool {
   at >= 0 and series[at].lists(month)
 }
 
+// Whether each series that lists two months or more is in force in its first.
+pub spec fn are_all_used(series: [Series]) -> Bool {
+  every number, one in series {
+    every month: Int {
+      if one.lists(month) and month != one.start() { in_force(series, one.start()) == number }
+    }
+  }
+}
+
 // Whether a series of changes is in force in a month, and has no change for it.
 pub spec fn is_gap(series: [Series], month: Int) -> Bool {
   at = in_force(series, month)
