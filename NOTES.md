@@ -14,12 +14,14 @@
 8. **Good books are accepted,** and a refusal names a problem that I really have.
 9. **Nothing comes back that didn't go.** Returns against a row never total more than its quantity, and no purchase ever has more left than was bought, or less than nothing.
 10. **A return never changes the cost or margin of a row that comes before it.**
+11. **No series that lists two months or more is ignored** because the next begins in the same month.
 
 ## Other rules
 - A series gives either a level or a change for each of its months, and a call may mix the two kinds of series. A change is in hundredths of a percent, and has to be above -10000.
 - A series of changes begins in the calendar month before its earliest change, and counts as listing that month. Each later level is the last one times (10000 + the month's change) / 10000.
 - Two series are linked at the newer one's first month, so the job chooses a link month by where it starts the newer series. The older one isn't used after that, even for a month that the newer one lacks.
-- Of two series that begin in the same month, the one that's passed last is used. One that begins before its predecessor is refused as unlinked.
+- A series that begins in the same month as the one before it is refused, whether they agree or not, and even if no movement needs them. The refusal names the later-passed series and that month. The one exception is if the one before it lists no other month, and then the later-passed one is used. A series of changes always lists at least two.
+- A series that begins before its predecessor is refused as unlinked.
 - Half a cent is rounded up.
 - Cents are rounded in each row, before sales are matched. A sale's cost and margin can therefore be off by about half a cent for each purchase that it draws on: at 50% inflation, 100 purchases of 10.01 that are sold at cost in the same month show a loss of 0.50.
 - What's left of a purchase is its share by units of the restated cost, to the nearest cent, and a sale is charged the fall in that value. So equal sales from one purchase may differ by a cent, and a return may differ by a cent from what its sale was charged for that purchase.

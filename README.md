@@ -57,7 +57,7 @@ Each output column has a row for each movement, in cents of the closing month:
 
 - **Movements** may be in any order, but none may be after the closing month. Pass each product's whole history, or enter its opening stock as purchases with their original dates. For fractions of a unit, count in a smaller one, such as grams.
 - **A return's** amount is what was refunded, and its original is the row of the sale or purchase that it reverses, counted from 0. Other rows ignore `Originals`, and books without returns may leave it out. A customer return puts units back into the purchases that its sale took them from, the last taken first, or with a quantity of 0 it's a credit note. A supplier return takes what's left of its own purchase, and any more from the oldest held.
-- **Each series** takes over at its own first month, which the series before it has to list too. If a new series begins in January on a base of December = 100, add that December. Levels are whole numbers: drop the decimal point, keeping the same number of places throughout a series. A series may give [changes](#monthly-percentages) in place of levels.
+- **Each series** takes over at its own first month, which the series before it has to list too. If a new series begins in January on a base of December = 100, add that December. If two series begin in the same month, the call is refused with `SameStart`, unless the first of them lists no other month. Levels are whole numbers: drop the decimal point, keeping the same number of places throughout a series. A series may give [changes](#monthly-percentages) in place of levels.
 - **An error** is a `*restate.Error`, whose `Reason` and other fields say which row, series or month is at fault. [errors.go](hosts/go/errors.go) lists them.
 - **Size.** A million movements took about 0.6 s, and ten million about 8 s and under 2 GB, counting the columns. A million with a tenth of them returns took about 0.8 s, or up to 1.6 s in books that were made to be slow, such as those whose whole stock keeps being sold and returned. Time and memory grow with the square of the number of series or faster, which only shows in the thousands: 4,800 with 19-digit levels took 9 s and 0.6 GB.
 
@@ -83,7 +83,7 @@ if err := restate.Restate(movements, series, 202405, out); err != nil {
 fmt.Println(out.RestatedCosts)
 // [1717961108]
 ```
-- **Its first month** is the one before its earliest change, so that's the month that the series before it has to list. A call may mix series of changes and of levels, but one series can't have both.
+- **Its first month** is the one before its earliest change, so that's the month that the series before it has to list. Changes from February therefore begin in January, and can't follow levels for January to May. A call may mix series of changes and of levels, but one series can't have both.
 - **Give every month a change,** even if it's 0. If the series skips a month between a movement and closing, while it's in force, the call is refused with `MissingMonth`.
 - **Size.** A million movements took about 0.9 s with 20 years of changes, and 3 s with a century. Time and memory grow with the number of changes times the number of months that have movements, or faster: 12,000 of each took 19 s and 0.7 GB. Changes for all 9,000 years of the calendar took 3 s, with movements in ten months.
 
@@ -97,13 +97,14 @@ These hold for every input to `restate` in [restate.stet](restate.stet), which i
 - Returns against a row never total more than its quantity, and no purchase ever has more left than was bought, or less than nothing.
 - What was paid, received or refunded in each row is restated to the nearest cent, and no level or link is rounded. A margin is the difference between that and the value of the row's goods. [price_index_rules.stet](src/price_index_rules.stet) says what splicing and compounding mean.
 - If one series is in force from an amount's month until closing, the amount follows that series alone: its levels for those two months, or its change for each month after the amount's own. That still holds if the next series takes over in the closing month, so its new base doesn't show as inflation.
+- Each series that lists two months or more is in force in its own first month, so none is ignored because another begins with it.
 - A sale takes the oldest units held at its turn, and a return moves the units [described above](#call-it-from-go). Each one's cost comes from the change in the stock's value. What's left of a purchase is its units' share of its cost, to the nearest cent. [ledger.stet](src/ledger.stet) gives the rule, which fixes every cost, margin and stock value.
 - A sale or a return values its units, on average, between the lowest and the highest restated cost per unit of that product's purchases up to that day. The lowest is rounded down to a cent, and the highest up.
 - A return's cost is never positive, and no other cost is negative. What's left of a purchase is worth between nothing and what it cost.
 
 **Refusals**
 - A refused call leaves all three columns untouched.
-- A call succeeds if and only if it has none of these problems: columns of different lengths; a bad closing month, date, quantity, amount or original; a movement after closing; a malformed or unlinked series; a missing month; a sale or supplier return of more than is held at its turn; too many units returned; or an overflow. A refusal names a problem that's really there, at the row, series or month that it gives. [books.stet](src/books.stet) leads to each one's definition.
+- A call succeeds if and only if it has none of these problems: columns of different lengths; a bad closing month, date, quantity, amount or original; a movement after closing; a malformed or unlinked series; a series that begins in the same month as the one before it, where that one lists another month too; a missing month; a sale or supplier return of more than is held at its turn; too many units returned; or an overflow. A refusal names a problem that's really there, at the row, series or month that it gives. [books.stet](src/books.stet) leads to each one's definition.
 - A month is missing if it's the closing month or a movement's, and the series in force then doesn't list it. It's also missing if it comes between a movement and closing, and the series in force then gives changes, but doesn't list it. So no month is guessed.
 - An overflow is a restated amount, or the value that one sale or return moves, of more than 2^63 - 1 cents.
 - A call only succeeds if no product's stock ends any day below zero. That isn't always enough in books with returns, where a sale can be short at its turn, before a return later that day.

@@ -213,6 +213,7 @@ export fn restate(
   }
 
   rows = in_closing_money(movements.rows(closing), series, closing)
+  proof price_index.good_series_are_used(series)
   prove exact == fifo.exact(rows)
   prove are_linked(rows)
     and ledger.are_checked(exact)

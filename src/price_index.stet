@@ -2,6 +2,7 @@
 //
 // The series come oldest first. Each takes over at its own first month, its link, which the series
 // before it has to list too. The two levels for that month give the ratio between their bases.
+// The link has to come after that series' own first month, unless it lists no other.
 
 part price_index_rules
 
@@ -80,7 +81,12 @@ pub fn splice(series: [Series]) -> PriceIndex fails Problem {
     figures = figures_of(one, number)
     start = if has_changes { month_before(earliest) } else { earliest }
     to_first_base = if segments.last() is some(previous) {
-      old_level = previous.level(start) else fail :no_link(Link { series: number, month: start })
+      link = Link { series: number, month: start }
+      if start == previous.start and series[number - 1].months.any(month => month != start) {
+        fail :same_start(link)
+      }
+
+      old_level = previous.level(start) else fail :no_link(link)
       if has_changes { old_level } else { old_level.scaled(1, figures.by_month[start]) }
     } else {
       Ratio { numerator: Integer.from_int(1), denominator: Integer.from_int(1) }

@@ -21,6 +21,11 @@ spec fn Series.lists(self, month: Int) -> Bool {
   @months.has(month) or (@has_changes() and month == @start())
 }
 
+// Whether a series that took over in this month would leave this one's other months unused.
+spec fn Series.is_lost_at(self, link: Int) -> Bool {
+  link == @start() and any month in @months { month != link }
+}
+
 // The level or the change that the series gives for a month, or 0 if it gives none.
 spec fn Series.given(self, month: Int) -> Int {
   at = @months.find(month) else return 0
@@ -61,6 +66,9 @@ pub spec fn has_problem(series: [Series], problem: Problem) -> Bool {
     :no_link(link) => 0 < link.series < series.size
       and link.month == series[link.series].start()
       and not series[link.series - 1].lists(link.month)
+    :same_start(link) => 0 < link.series < series.size
+      and link.month == series[link.series].start()
+      and series[link.series - 1].is_lost_at(link.month)
     else => false
   }
 }
@@ -361,10 +369,12 @@ spec fn Series.is_good(self) -> Bool {
   @is_well_formed() and every at in 0..@months.size { @is_good_at(at) }
 }
 
-// Whether a series is well formed, and linked to the one before it.
+// Whether a series is well formed, and linked to the one before it without replacing it.
 spec fn is_good(series: [Series], number: Int) -> Bool {
   one = series.get(number) else return false
-  one.is_good() and (number == 0 or series[number - 1].lists(one.start()))
+  one.is_good()
+    and (number == 0
+      or (series[number - 1].lists(one.start()) and not series[number - 1].is_lost_at(one.start())))
 }
 
 pub spec fn are_good(series: [Series]) -> Bool {
@@ -380,4 +390,12 @@ proof fn starts_are_in_order(series: [Series], count: Int) {
   decreases count
 
   if count > 1 { starts_are_in_order(series, count - 1) }
+}
+
+pub proof fn good_series_are_used(series: [Series]) {
+  require are_good(series)
+  claim are_all_used(series)
+
+  starts_are_in_order(series, series.size)
+  prove every number in 1..series.size { not series[number - 1].is_lost_at(series[number].start()) }
 }

@@ -31,6 +31,7 @@ pub type Problem =
   | overflow(Size)
   | bad_original(Size)
   | too_many_returned(Size)
+  | same_start(Link)
 
 Problem is Shown {
   fn text(self) -> Text {
@@ -57,6 +58,8 @@ Problem is Shown {
       :overflow(row) => "row {row}: a restated amount doesn't fit in 64 bits"
       :bad_original(row) => "row {row}: the original isn't a row that this return can reverse"
       :too_many_returned(row) => "row {row}: the units returned come to more than the original's"
+      :same_start(link) =>
+        "series {link.series} and the one before it both begin in {month_text(link.month)}"
     }
   }
 }

@@ -87,9 +87,9 @@ test "levels or more changes take over from changes" {
   expect filled(books, [until_march, each(levels, from_march)]) == expected
 }
 
-test "a link may be the month that a series of changes begins in" {
-  replaced = Series { months: [2024_02], changes: [9999] }
-  expect filled(books, [replaced, index]) == expected
+test "a single change lists two months, so the next series can't begin in the first" {
+  single = Series { months: [2024_02], changes: [9999] }
+  expect filled(books, [single, index]) fails :same_start(Link { series: 1, month: 2024_01 })
 }
 
 test "no level is rounded" {
@@ -214,4 +214,34 @@ const tenths = Series { ..index, changes: [1000, 1000, 1000, 1000] }
 test "a caller is told that two series begin in the same month" {
   series = each([index_levels, tenths], [tenths, index_levels])
   expect message(series) == "series 1 and the one before it both begin in 2024-01"
+}
+
+test "series that begin together are refused, even if they agree or no movement needs them" {
+  rows = List.filled(each(1, 0), Row { date: 2024_01_10, amount: 1000 })
+  series = each([index_levels, tenths], [tenths, index_levels], [index_levels, index_levels])
+  expect filled(rows, series) fails :same_start(Link { series: 1, month: 2024_01 })
+}
+
+test "a series in the middle isn't ignored either" {
+  first = Series { months: [2024_01, 2024_02, 2024_03], levels: [100, 125, 160] }
+  middle = Series { months: [2024_03, 2024_04], levels: [80, 100] }
+  link = Link { series: 2, month: 2024_03 }
+  expect cost(2024_01_10, 1000, [first, middle, from_march]) fails :same_start(at) and at == link
+  expect cost(2024_01_10, 1000, [first, from_march]) == 2500
+}
+
+test "a series of just one month may begin with the next, but not with the one before" {
+  january = each(
+    Series { months: [2024_01], levels: [100] },
+    Series { months: [2024_01, 2024_01], levels: [100, 100] },
+  )
+
+  link = Link { series: 1, month: 2024_01 }
+  expect cost(2024_01_10, 1000, [january, tenths]) == 1464.10
+  expect cost(2024_01_10, 1000, [tenths, january]) fails :same_start(at) and at == link
+}
+
+test "a series that begins later takes over where it overlaps" {
+  later = Series { ..from_march, changes: [1000, 1000] }
+  expect cost(2024_01_10, 1000, [index_levels, later]) == 1936
 }

@@ -4,6 +4,7 @@ import random
 import /restate { restate }
 import /src/movements { Kind, Money, Movements }
 import /src/price_index { Series }
+import /src/problem { Link }
 
 // The model's months are numbered from 1 to 6. A series has a level or a change, or neither, for
 // each.
@@ -44,6 +45,7 @@ type Outcome =
   | overflow(Int)
   | bad_original(Int)
   | too_many_returned(Int)
+  | same_start(Link)
 
 fn start(books: Books, number: Int) -> Int {
   earliest = books.series[number].keys().min() else panic("a series has a month")
@@ -87,6 +89,14 @@ fn has_good_original(rows: [Row], row: Row) -> Bool {
 fn modeled(books: Books) -> Outcome {
   for at, row in books.rows {
     if row.is_return() and not has_good_original(books.rows, row) { return :bad_original(at) }
+  }
+
+  for number in 1..books.series.size {
+    first = start(books, number)
+    listed = books.series[number - 1].size + if books.of_changes.has(number - 1) { 1 } else { 0 }
+    if first == start(books, number - 1) and listed > 1 {
+      return :same_start(Link { series: number, month: books.calendar[first - 1] })
+    }
   }
 
   if carried(books, 0, books.closing) is none { return :missing_month }
@@ -201,6 +211,7 @@ fn actual(books: Books) -> Outcome {
     if problem is :overflow(at) { return :overflow(at) }
     if problem is :bad_original(at) { return :bad_original(at) }
     if problem is :too_many_returned(at) { return :too_many_returned(at) }
+    if problem is :same_start(link) { return :same_start(link) }
     :not_held(row) = problem else panic("refused because {problem}")
     expect rows[row].kind is :sale | :supplier_return
     return :not_held(row)
@@ -214,14 +225,17 @@ fn actual(books: Books) -> Outcome {
 }
 
 // Makes up to three linked series, which run on past their links, and now and then lack a month.
+// One that begins with the next usually lists no other month, since it's refused if it does.
 fn random_series(edit rng: random.Rng) -> List<Map<Int, Int>> {
   var starts = List.filled_by(1 + rng.below(3), _ => 1 + rng.below(months))
   if rng.below(20) > 0 { starts[0] = 1 }
   starts.sort()
 
-  starts.map(first => {
+  List.filled_by(starts.size, number => {
+    first = starts[number]
+    last = if starts.get(number + 1) == first and rng.below(4) > 0 { first } else { months }
     var series = Map<Int, Int>()
-    for month in reverse first..=months {
+    for month in reverse first..=last {
       if starts.has(month) or rng.below(20) > 0 { series[month] = 1 + rng.below(999) }
     }
 
@@ -246,7 +260,7 @@ fn random_books(seed: Int) -> Books {
 }
 
 test "the library agrees with the model, in filling the columns and in refusing to" {
-  var filled = 0, missing_month = 0, not_held = 0
+  var filled = 0, missing_month = 0, not_held = 0, same_start = 0, shared_start = 0
   for seed in 0..3000 {
     books = random_books(seed)
     expected = modeled(books)
@@ -255,13 +269,19 @@ test "the library agrees with the model, in filling the columns and in refusing 
       :filled(_) => filled += 1
       :missing_month => missing_month += 1
       :not_held(_) => not_held += 1
+      :same_start(_) => same_start += 1
       :overflow(_) => panic("these amounts are small")
       :bad_original(_) | :too_many_returned(_) => panic("these books have no returns")
+    }
+
+    if expected is :filled(_) and books.series.size > 1 and start(books, 0) == start(books, 1) {
+      shared_start += 1
     }
   }
 
   // The comparison shows little unless every outcome is common.
   expect filled > 1000 and missing_month > 200 and not_held > 200
+  expect same_start > 100 and shared_start > 100
 }
 
 // Spreads the books over as many as 9,000 years, with quantities and amounts up to the limit.
@@ -368,17 +388,18 @@ test "the library agrees with the model on books with returns" {
         :overflow(at) => "{books.rows[at].kind} overflows"
         :bad_original(at) => "{books.rows[at].kind} has a bad original"
         :too_many_returned(at) => "{books.rows[at].kind} is too many"
+        :same_start(_) => "same start"
       })
     }
   }
 
   // That's all the outcomes that there are.
-  expect outcomes.size == 13 and outcomes.all((_, count) => count > 20)
+  expect outcomes.size == 14 and outcomes.all((_, count) => count > 20)
   expect outcomes["filled, with returns: true"] > 1000
 }
 
 // Turns most of the series into series of changes that begin in the same month, with more gaps. The
-// calendar may run over the end of a year.
+// calendar may run over the end of a year. One that begins with the next is usually left alone.
 fn with_changes(take books: Books, seed: Int) -> Books {
   var rng = random.new(seed ^ 0xc4a9)
   first = 2023 * 12 + rng.below(12)
@@ -386,6 +407,7 @@ fn with_changes(take books: Books, seed: Int) -> Books {
   starts = List.filled_by(books.series.size, number => start(books, number))
   for number, begins in starts {
     if begins == months or rng.below(3) == 0 { continue }
+    if starts.get(number + 1) == begins and rng.below(4) > 0 { continue }
 
     var changes = Map<Int, Int>()
     for month in reverse begins + 1..=months {

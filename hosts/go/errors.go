@@ -29,6 +29,7 @@ const (
 	Overflow          Reason = C.restate_Problem_overflow           // Row
 	BadOriginal       Reason = C.restate_Problem_bad_original       // Row
 	TooManyReturned   Reason = C.restate_Problem_too_many_returned  // Row
+	SameStart         Reason = C.restate_Problem_same_start         // Series, Month
 
 	BadKind Reason = -1 // Row
 	// Stopped means that an output column shared memory with another column, or that memory ran out.
@@ -70,7 +71,7 @@ func refused(heap *C.restate_Heap, problem *C.restate_Problem, kinds []Kind) *Er
 	case BadIndexMonth, BadIndexLevel, ConflictingLevels:
 		entry := (*C.restate_Entry)(details)
 		e.Series, e.Position = int(entry.series), int(entry.position)
-	case NoLink:
+	case NoLink, SameStart:
 		link := (*C.restate_Link)(details)
 		e.Series, e.Month = int(link.series), int64(link.month)
 	case MissingMonth:

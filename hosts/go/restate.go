@@ -70,7 +70,8 @@ func NewColumns(rows int) Columns {
 }
 
 // Restate fills out in the money of the closing month, which is YYYYMM. The series come oldest
-// first, and each one's first month has to be in the one before it too.
+// first, and each one's first month has to be in the one before it too. They can't both begin in
+// that month, unless the one before lists no other.
 //
 // If it returns an error, that's an *Error, and out is untouched. It keeps no reference to its
 // arguments. Goroutines may call it at once, and share movements and series, but not columns.

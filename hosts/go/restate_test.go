@@ -137,6 +137,9 @@ func TestRefusalsLeaveColumnsUntouched(t *testing.T) {
 			"the price index has no level for 2024-02"},
 		{func(j *job) { j.series[1].Months[0] = 202404 }, Error{Reason: NoLink, Series: 1, Month: 202404},
 			"series 1 begins in 2024-04, which the one before it lacks"},
+		{func(j *job) { j.series[1] = Series{Months: []int64{202402}, Changes: []int64{1000}} },
+			Error{Reason: SameStart, Series: 1, Month: 202401},
+			"series 1 and the one before it both begin in 2024-01"},
 		{func(j *job) { j.Dates[2] = 20240401 }, Error{Reason: MissingMonth, Month: 202404},
 			"the price index has no level for 2024-04"},
 		{func(j *job) { j.series = nil }, Error{Reason: MissingMonth, Month: 202405},
