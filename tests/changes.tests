@@ -182,6 +182,10 @@ test "money isn't carried across a month that has no change" {
   expect cost(2023_06_10, 1000, [earlier, without_march]) fails :missing_month(2024_03)
 }
 
+test "a caller who passed only changes isn't told of a missing level alone" {
+  expect message([without_march]) == "the price index has no level or change for 2024-03"
+}
+
 test "of several months that have no change, the first after the movement is named" {
   gappy = Series { months: [2023_10, 2023_12, 2024_05], changes: [1, 1, 1] }
   expect cost(2023_10_10, 1000, [gappy]) fails :missing_month(2023_11)
