@@ -249,3 +249,19 @@ test "a series that begins later takes over where it overlaps" {
   later = Series { ..from_march, changes: [1000, 1000] }
   expect cost(2024_01_10, 1000, [index_levels, later]) == 1936
 }
+
+// There are few of these, so that months often repeat or meet. The first isn't a real one.
+type NearMonth = Int where 2024_00 <= it <= 2024_05
+
+test "a refusal that speaks of levels or changes names the kind that was passed" (
+  drawn: List<List<(NearMonth, Int)>>,
+) {
+  months = drawn.map(entries => entries.map(entry => Int(entry.0)))
+  figures = drawn.map(entries => entries.map(entry => entry.1))
+  levels = List.filled_by(drawn.size, at => Series { months: months[at], levels: figures[at] })
+  changes = List.filled_by(drawn.size, at => Series { months: months[at], changes: figures[at] })
+  of_levels = message(levels)
+  of_changes = message(changes)
+  expect of_levels.contains("level") or not of_levels.contains("change")
+  expect of_changes.contains("change") or not of_changes.contains("level")
+}
