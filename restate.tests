@@ -90,8 +90,8 @@ test "an overflow leaves the columns untouched" {
 
 test "a missing month leaves the columns untouched" {
   row = each(buy(2024_04_01, 1, 0), sell(2024_04_01, 1, 0))
-  expect refusal(row) == "the price index has no level for 2024-04"
-  expect refusal(row, closing: 2024_06) == "the price index has no level for 2024-06"
+  expect refusal(row) == "the price index has no level or change for 2024-04"
+  expect refusal(row, closing: 2024_06) == "the price index has no level or change for 2024-06"
 }
 
 test "an output column of the wrong length is refused" {

@@ -53,7 +53,7 @@ Problem is Shown {
       :conflicting_levels(entry) => "{entry.place()}: the month already has another level"
       :no_link(link) =>
         "series {link.series} begins in {month_text(link.month)}, which the one before it lacks"
-      :missing_month(month) => "the price index has no level for {month_text(month)}"
+      :missing_month(month) => "the price index has no level or change for {month_text(month)}"
       :not_held(row) => "row {row}: the sale is for more than is in stock on its date"
       :overflow(row) => "row {row}: a restated amount doesn't fit in 64 bits"
       :bad_original(row) => "row {row}: the original isn't a row that this return can reverse"

@@ -134,16 +134,16 @@ func TestRefusalsLeaveColumnsUntouched(t *testing.T) {
 		{func(j *job) { j.useChanges(); j.series[0].Months[1] = 202402 }, Error{Reason: ConflictingLevels, Position: 1},
 			"series 0, entry 1: the month already has another change"},
 		{func(j *job) { j.useChanges(); j.series[0].Months[0] = 202401 }, Error{Reason: MissingMonth, Month: 202402},
-			"the price index has no level for 2024-02"},
+			"the price index has no level or change for 2024-02"},
 		{func(j *job) { j.series[1].Months[0] = 202404 }, Error{Reason: NoLink, Series: 1, Month: 202404},
 			"series 1 begins in 2024-04, which the one before it lacks"},
 		{func(j *job) { j.series[1] = Series{Months: []int64{202402}, Changes: []int64{1000}} },
 			Error{Reason: SameStart, Series: 1, Month: 202401},
 			"series 1 and the one before it both begin in 2024-01"},
 		{func(j *job) { j.Dates[2] = 20240401 }, Error{Reason: MissingMonth, Month: 202404},
-			"the price index has no level for 2024-04"},
+			"the price index has no level or change for 2024-04"},
 		{func(j *job) { j.series = nil }, Error{Reason: MissingMonth, Month: 202405},
-			"the price index has no level for 2024-05"},
+			"the price index has no level or change for 2024-05"},
 		{func(j *job) { j.Quantities[2] = 21 }, Error{Reason: NotHeld, Row: 2},
 			"row 2: the sale is for more than is in stock on its date"},
 		{func(j *job) { j.Amounts[1] = math.MaxInt64 }, Error{Reason: Overflow, Row: 1},
