@@ -1,7 +1,7 @@
 # Notes
 
 ## Open questions
-- **Should a series of changes be able to skip a month?** The ticket compounds "its months in date order", and keeps the rule that a gap only matters if something falls in it. With changes for February, April and May, that would restate January's money as if March's change were 0, which is a guess. Rule 2 outranks the ticket, so that call is refused, with March as the missing month. April's money doesn't need March, and is restated as the ticket says. If prices didn't move in a month, give it a change of 0.
+None.
 
 ## Rules that must always hold
 1. **No cent is lost or made up.** For each product, the restated costs of sales and customer returns, plus the remaining stock, equal the restated costs of purchases and supplier returns.
@@ -19,6 +19,7 @@
 ## Other rules
 - A series gives either a level or a change for each of its months, and a call may mix the two kinds of series. A change is in hundredths of a percent, and has to be above -10000.
 - A series of changes begins in the calendar month before its earliest change, and counts as listing that month. Each later level is the last one times (10000 + the month's change) / 10000.
+- A series of changes may skip a month, but the call is refused if that month is needed, as it is for a movement in it. A skipped change is never taken to be 0.
 - Two series are linked at the newer one's first month, so the job chooses a link month by where it starts the newer series. The older one isn't used after that, even for a month that the newer one lacks.
 - A series that begins in the same month as the one before it is refused, whether they agree or not, and even if no movement needs them. The refusal names the later-passed series and that month. The one exception is if the one before it lists no other month, and then the later-passed one is used. A series of changes always lists at least two.
 - A series that begins before its predecessor is refused as unlinked.

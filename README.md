@@ -84,7 +84,7 @@ fmt.Println(out.RestatedCosts)
 // [1717961108]
 ```
 - **Its first month** is the one before its earliest change, so that's the month that the series before it has to list. Changes from February therefore begin in January, and can't follow levels for January to May. A call may mix series of changes and of levels, but one series can't have both.
-- **Give every month a change,** even if it's 0. If the series skips a month between a movement and closing, while it's in force, the call is refused with `MissingMonth`.
+- **Give every month a change,** even if it's 0. A series may skip a month, but the call is refused with `MissingMonth` if that month is needed. While the series is in force, that's a movement's own month, the closing month, and each month between them.
 - **Size.** A million movements took about 0.9 s with 20 years of changes, and 3 s with a century. Time and memory grow with the number of changes times the number of months that have movements, or faster: 12,000 of each took 19 s and 0.7 GB. Changes for all 9,000 years of the calendar took 3 s, with movements in ten months.
 
 [NOTES.md](NOTES.md) has the smaller rules, such as the order in which one day's rows count.

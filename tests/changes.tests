@@ -182,6 +182,12 @@ test "money isn't carried across a month that has no change" {
   expect cost(2023_06_10, 1000, [earlier, without_march]) fails :missing_month(2024_03)
 }
 
+test "a skipped month is needed for a movement before it or in it, but not after it" {
+  skipping = Series { ..without_march, changes: [1000, 1000, 1000] }
+  expect cost(each(2024_01_10, 2024_03_10), 1000, [skipping]) fails :missing_month(2024_03)
+  expect cost(2024_04_10, 1000, [skipping]) == 1100
+}
+
 test "a caller who passed only changes isn't told of a missing level alone" {
   expect message([without_march]) == "the price index has no level or change for 2024-03"
 }
