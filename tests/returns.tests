@@ -228,3 +228,23 @@ test "the reasons for refusing a return name its row" {
   expect describe(:too_many_returned(4))
     == "row 4: the units returned come to more than the original's"
 }
+
+test "opening stock can't take a return of goods that had gone before the opening" {
+  opening = buy(2024_02_10, 8, 1200)
+  expect filled([opening, take_back(2024_04_10, 3, 600, of: -1)]) fails :bad_original(1)
+
+  rows = [buy(2024_01_10, 3, 300), buy(2024_02_10, 10, 1500), send_back(2024_05_10, 4, 400, of: 0)]
+  expect filled(rows) fails :too_many_returned(2)
+}
+
+test "one product may have its whole history, and another just its opening stock" {
+  columns = filled(three_back() + [Row { ..buy(2024_02_10, 8, 1200), product: 2 }])
+  expect columns.costs == [2500, 3000, 3100, -850, 2400]
+  expect columns.margins == [0, 0, 650, 100, 0]
+  expect columns.stock == [250, 3000, 0, 0, 2400]
+}
+
+test "a return that's entered as a purchase is valued at its refund, and has no margin" {
+  columns = filled([buy(2024_02_10, 8, 1200), buy(2024_04_10, 3, 600)])
+  expect columns.stock == [2400, 750] and columns.margins == [0, 0]
+}
