@@ -20,7 +20,8 @@ pub data Movements {
   // What was paid, received or refunded for the whole row, in the money of its own month.
   amounts: [Money],
   // For a return, the row that it reverses, counted from 0. Other rows ignore it, and books without
-  // returns may leave it empty.
+  // returns may leave it empty. Start it at -1, so that a forgotten original is refused. A 0 means
+  // row 0, so a return that's left at 0 reverses that row if it can, with no warning.
   originals: [Int],
 }
 

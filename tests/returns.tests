@@ -248,3 +248,13 @@ test "a return that's entered as a purchase is valued at its refund, and has no 
   columns = filled([buy(2024_02_10, 8, 1200), buy(2024_04_10, 3, 600)])
   expect columns.stock == [2400, 750] and columns.margins == [0, 0]
 }
+
+test "an original of 0 means row 0, and one that's left at -1 is refused" {
+  rows = base()[..2] + [send_back(2024_05_10, 4, 600, of: 1)]
+  meant = filled_from(rows, [0, 0, 1], index)
+  expect meant.costs[2] == -1200 and meant.margins[2] == -600
+
+  forgotten = filled_from(rows, [0, 0, 0], index)
+  expect forgotten.costs[2] == -1000 and forgotten.margins[2] == -400
+  expect filled_from(rows, [-1, -1, -1], index) fails :bad_original(2)
+}

@@ -40,6 +40,9 @@ type Movements struct {
 
 	// For a return, the row of the sale or purchase that it reverses, counted from 0. Other rows
 	// ignore it, and books without returns may leave it out.
+	//
+	// Start this column at -1, so that a forgotten original is refused. A 0 means row 0, so a return
+	// that's left at 0 reverses that row if it can, with no warning.
 	Originals []int64
 }
 
