@@ -59,6 +59,7 @@ Each output column has a row for each movement, in cents of the closing month:
 - **Opening stock** may stand in for a product's history: enter it as purchases with their original dates. But those rows can't say what goods cost that had gone before the opening. So a customer's return of a sale from before it is refused, with `BadOriginal`, and so is a supplier return of more than was left of an opening purchase, with `TooManyReturned`. Pass the whole history of just the products that have such returns, and keep opening stock for the rest. Don't enter the return as a purchase instead, since that values the goods at the refund, and loses the return's margin.
 - **A return's** amount is what was refunded, and its original is the row of the sale or purchase that it reverses, counted from 0. Other rows ignore `Originals`, and books without returns may leave it out. A customer return puts units back into the purchases that its sale took them from, the last taken first, or with a quantity of 0 it's a credit note. A supplier return takes what's left of its own purchase, and any more from the oldest held.
 - **Start `Originals` at -1** in every row, so that a return whose original you forget to set is refused, with `BadOriginal`. Go fills a new column with zeros, and a 0 means row 0. If the return could reverse that row, the library can't tell that you forgot, and gives you wrong figures with no warning.
+- **A full refund from a supplier can show a loss,** or a gain, even with no inflation. If sales have already been charged for that purchase's units, the return is charged for other ones, since it never changes an earlier row. So read its margin together with the sales before it. Buy one unit for 100 and one for 900, sell one for 500, and send the first purchase back for 100. The sale's margin is 400 and the return's is -800, which come to the -400 of selling the dearer unit. A customer's later return can also put stock back on a purchase that was sent back in full. Here, undoing the sale gives the first purchase a stock value of 100.
 - **Each series** takes over at its own first month, which the series before it has to list too. If a new series begins in January on a base of December = 100, add that December. If two series begin in the same month, the call is refused with `SameStart`, unless the first of them lists no other month. Levels are whole numbers: drop the decimal point, keeping the same number of places throughout a series. A series may give [changes](#monthly-percentages) in place of levels.
 - **An error** is a `*restate.Error`, whose `Reason` and other fields say which row, series or month is at fault. [errors.go](hosts/go/errors.go) lists them.
 - **Size.** A million movements took about 0.6 s, and ten million about 8 s and under 2 GB, counting the columns. A million with a tenth of them returns took about 0.8 s, or up to 1.6 s in books that were made to be slow, such as those whose whole stock keeps being sold and returned. Time and memory grow with the square of the number of series or faster, which only shows in the thousands: 4,800 with 19-digit levels took 9 s and 0.6 GB.

@@ -258,3 +258,23 @@ test "an original of 0 means row 0, and one that's left at -1 is refused" {
   expect forgotten.costs[2] == -1000 and forgotten.margins[2] == -400
   expect filled_from(rows, [-1, -1, -1], index) fails :bad_original(2)
 }
+
+test "a full refund shows a loss if a sale was charged for that unit, and it can still come back" {
+  flat = Series { ..index, levels: [1, 1, 1, 1, 1] }
+  rows = [
+    buy(2024_01_10, 1, 100),
+    buy(2024_01_11, 1, 900),
+    sell(2024_01_12, 1, 500),
+    send_back(2024_01_13, 1, 100, of: 0),
+  ]
+
+  columns = filled_from(rows, [-1, -1, -1, 0], flat)
+  expect columns.costs == [100, 900, 100, -900]
+  expect columns.margins == [0, 0, 400, -800]
+  expect columns.stock == [0, 0, 0, 0]
+
+  later = filled_from(rows + [take_back(2024_01_14, 1, 500, of: 2)], [-1, -1, -1, 0, 2], flat)
+  expect later.costs == [100, 900, 100, -900, -100]
+  expect later.margins == [0, 0, 400, -800, -400]
+  expect later.stock == [100, 0, 0, 0, 0]
+}
