@@ -397,5 +397,4 @@ pub proof fn good_series_are_used(series: [Series]) {
   claim are_all_used(series)
 
   starts_are_in_order(series, series.size)
-  prove every number in 1..series.size { not series[number - 1].is_lost_at(series[number].start()) }
 }
