@@ -100,7 +100,7 @@ These hold for every input to `restate` in [restate.stet](restate.stet), which i
 - Returns against a row never total more than its quantity, and no purchase ever has more left than was bought, or less than nothing.
 - What was paid, received or refunded in each row is restated to the nearest cent, and no level or link is rounded. A margin is the difference between that and the value of the row's goods. [price_index_rules.stet](src/price_index_rules.stet) says what splicing and compounding mean.
 - If one series is in force from an amount's month until closing, the amount follows that series alone: its levels for those two months, or its change for each month after the amount's own. That still holds if the next series takes over in the closing month, so its new base doesn't show as inflation.
-- Each series that lists two months or more is in force in its own first month, so none is ignored because another begins with it.
+- In a call that succeeds, each series that lists two months or more is in force in its own first month, so none is ignored because another begins with it.
 - A sale takes the oldest units held at its turn, and a return moves the units [described above](#call-it-from-go). Each one's cost comes from the change in the stock's value. What's left of a purchase is its units' share of its cost, to the nearest cent. [ledger.stet](src/ledger.stet) gives the rule, which fixes every cost, margin and stock value.
 - A sale or a return values its units, on average, between the lowest and the highest restated cost per unit of that product's purchases up to that day. The lowest is rounded down to a cent, and the highest up.
 - A return's cost is never positive, and no other cost is negative. What's left of a purchase is worth between nothing and what it cost.
@@ -130,6 +130,7 @@ Every call ends, and none panics, unless memory runs out.
 ## What's only tested
 - That the proved rules are the ones that were meant. All three columns are compared with a model that moves one unit at a time, on 6,000 random sets of books without returns and 12,000 with returns added, and on more with `stet test --for 5m`. Half of them have dates from the years 1000 to 9999, and quantities and amounts up to the limit.
 - Series of changes, alone and mixed with levels, are compared with that model on 6,000 more, many of which have gaps. Examples check which of several skipped months is named.
+- That a refusal's message doesn't speak only of levels to a caller who passed changes, or the other way round.
 - That taking a return out of the books doesn't change the cost or margin of a row that comes before it.
 - The built library, called from Go. All three columns are compared with a model in Go's big integers, on a million movements and on 20,000 small sets of books with numbers of any size, both with and without returns. A million rows with returns have to take less than 20 s. One test has a chain of 1,200 series. Others have a million movements with 20 years of changes, and a series with a change for every month up to the year 9999.
 - The Go wrapper: each error's fields and wording, calls from several goroutines, and each column in each kind of memory, such as a struct's array or a mapping.
