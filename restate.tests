@@ -1,40 +1,4 @@
-import ./src/calendar { Date }
-import ./src/movements { Kind }
-
-// A movement as the caller gives it, which may be a bad one.
-data Row { product: Int, date: Date, kind: Kind, quantity: Int, amount: Money }
-
-data Columns { costs: List<Money>, margins: List<Money>, stock: List<Money> }
-
-fn buy(date: Date, quantity: Int, amount: Money) -> Row {
-  Row { product: 1, date, kind: :purchase, quantity, amount }
-}
-
-fn sell(date: Date, quantity: Int, amount: Money) -> Row {
-  Row { product: 1, date, kind: :sale, quantity, amount }
-}
-
-// Columns that hold an earlier run's figures.
-fn used_columns(size: Size) -> Columns {
-  stale = List.filled(size, Money(-77))
-  Columns { costs: stale, margins: stale, stock: stale }
-}
-
-fn fill(rows: [Row], series: [Series], closing: Month, edit columns: Columns) {
-  products = rows.map(row => row.product)
-  dates = rows.map(row => row.date)
-  kinds = rows.map(row => row.kind)
-  quantities = rows.map(row => row.quantity)
-  amounts = rows.map(row => row.amount)
-  movements = Movements { products, dates, kinds, quantities, amounts, originals: [] }
-  restate(movements, series, closing, edit columns.costs, edit columns.margins, edit columns.stock)
-}
-
-fn filled(rows: [Row], series: [Series], closing: Month) -> Columns {
-  var columns = used_columns(rows.size)
-  fill(rows, series, closing, edit columns)
-  columns
-}
+import ./tests/helpers { Row, buy, fill, filled, message, sell, used_columns }
 
 // Prices double from January to March, and go up by half again by May. April is missing.
 const old_base = Series { months: [2024_01, 2024_02, 2024_03], levels: [400, 500, 800] }
@@ -43,7 +7,7 @@ const new_base = Series { months: [2024_03, 2024_05], levels: [100, 150] }
 test "a profit in the books can be a real loss" {
   // The books show 4 units bought for 400 and sold for 600.
   rows = [buy(2024_01_15, 10, 1000.00), sell(2024_03_20, 4, 600.00)]
-  columns = filled(rows, [old_base, new_base], 2024_05)
+  columns = filled(rows, [old_base, new_base], originals: [])
   expect columns.costs == [3000.00, 1200.00]
   expect columns.margins == [0, -300.00]
   expect columns.stock == [1800.00, 0]
@@ -52,7 +16,7 @@ test "a profit in the books can be a real loss" {
 test "each purchase is rounded by itself, so a sale from many can be several cents from exact" {
   // Each 10.01 is restated to 15.015, and the 1001.00 that they're sold for to 1501.50.
   rows = List.filled(100, buy(2024_03_01, 1, 10.01)) + [sell(2024_03_02, 100, 1001.00)]
-  columns = filled(rows, [new_base], 2024_05)
+  columns = filled(rows, [new_base], originals: [])
   expect columns.costs[100] == 1502.00 and columns.margins[100] == -0.50
 }
 
@@ -67,13 +31,7 @@ test "no movements make no rows" { expect filled([], [old_base], 2024_01).costs 
 // Returns the message for a call whose last row is `last`, which has to leave the columns alone.
 fn refusal(last: Row, closing: Month = 2024_05) -> Text {
   rows = [buy(2024_01_15, 10, 1000.00), sell(2024_02_01, 4, 600.00), last]
-  var columns = used_columns(3)
-  fill(rows, [old_base, new_base], closing, edit columns) catch problem {
-    expect columns == used_columns(3)
-    return describe(problem)
-  }
-
-  "accepted"
+  message(rows, [old_base, new_base], closing)
 }
 
 test "a sale of stock that isn't held leaves the columns untouched" {
@@ -102,5 +60,6 @@ test "an output column of the wrong length is refused" {
     else => columns.stock.push(0)
   }
 
-  expect fill([buy(2024_01_15, 1, 1.00)], [old_base], 2024_01, edit columns) fails :uneven_columns
+  rows = [buy(2024_01_15, 1, 1.00)]
+  expect fill(rows, [], [old_base], 2024_01, edit columns) fails :uneven_columns
 }

@@ -1,51 +1,16 @@
 // Series of changes, worked out by hand. The books close in May 2024.
 
-import /restate { describe, restate }
-import /src/movements { Kind, Money, Movements }
+import ./helpers {
+  Columns, Row, buy, filled, index_changes, index_levels, message, purchase_cost, sell, take_back,
+}
 import /src/price_index { Series }
 import /src/problem { Entry, Link }
 
-data Row { date: Int, kind: Kind = :purchase, quantity: Int = 1, amount: Money, original: Int = -1 }
-
-data Columns { costs: List<Money>, margins: List<Money>, stock: List<Money> }
-
-// If the call is refused, it has to leave the columns alone.
-fn filled(rows: [Row], series: [Series]) -> Columns {
-  products = rows.map(_ => 1)
-  dates = rows.map(row => row.date)
-  kinds = rows.map(row => row.kind)
-  quantities = rows.map(row => row.quantity)
-  amounts = rows.map(row => row.amount)
-  originals = rows.map(row => row.original)
-  movements = Movements { products, dates, kinds, quantities, amounts, originals }
-
-  stale = List.filled(rows.size, Money(-77))
-  var costs = copy stale, margins = copy stale, stock = copy stale
-  restate(movements, series, 2024_05, edit costs, edit margins, edit stock) catch problem {
-    expect costs == stale and margins == stale and stock == stale
-    fail problem
-  }
-
-  Columns { costs, margins, stock }
-}
-
-// What one purchase cost, which is also the value of its stock.
-fn cost(date: Int, amount: Money, series: [Series]) -> Money {
-  columns = filled([Row { date, amount }], series)
-  expect columns.stock == columns.costs and columns.margins == [0]
-  columns.costs[0]
-}
-
-fn message(series: [Series]) -> Text {
-  _ = filled(books, series) catch problem { return describe(problem) }
-  "accepted"
-}
-
 const books: List<Row> = [
-  Row { date: 2024_01_10, quantity: 10, amount: 1000 },
-  Row { date: 2024_02_10, quantity: 10, amount: 1500 },
-  Row { date: 2024_03_10, kind: :sale, quantity: 12, amount: 2400 },
-  Row { date: 2024_04_10, kind: :customer_return, quantity: 3, amount: 600, original: 2 },
+  buy(2024_01_10, 10, 1000),
+  buy(2024_02_10, 10, 1500),
+  sell(2024_03_10, 12, 2400),
+  take_back(2024_04_10, 3, 600, of: 2),
 ]
 
 const expected = Columns {
@@ -54,17 +19,12 @@ const expected = Columns {
   stock: [250, 3000, 0, 0],
 }
 
-const index = Series {
-  months: [2024_02, 2024_03, 2024_04, 2024_05],
-  changes: [2500, 2800, 2500, 2500],
-}
-
 const from_march = Series { months: [2024_04, 2024_05], changes: [2500, 2500] }
 const until_march = Series { months: [2024_02, 2024_03], changes: [2500, 2800] }
 
 test "changes are compounded from the month before the earliest" {
-  expect filled(books, [index]) == expected
-  expect cost(2023_12_31, 1, [index]) fails :missing_month(2023_12)
+  expect filled(books, [index_changes]) == expected
+  expect purchase_cost(2023_12_31, 1, [index_changes]) fails :missing_month(2023_12)
 }
 
 test "changes may be in any order, and may be repeated" {
@@ -89,7 +49,10 @@ test "levels or more changes take over from changes" {
 
 test "a single change lists two months, so the next series can't begin in the first" {
   single = Series { months: [2024_02], changes: [9999] }
-  expect filled(books, [single, index]) fails :same_start(Link { series: 1, month: 2024_01 })
+  expect filled(books, [single, index_changes]) fails :same_start(Link {
+    series: 1,
+    month: 2024_01,
+  })
 }
 
 test "no level is rounded" {
@@ -98,30 +61,35 @@ test "no level is rounded" {
     changes: [2060, 1320, 1100, 880, 420],
   }
 
-  expect cost(2023_12_15, 10_000_000, [changes]) == 17_179_611.08
+  expect purchase_cost(2023_12_15, 10_000_000, [changes]) == 17_179_611.08
 }
 
 test "a change may be 0 or a fall" {
-  expect cost(2024_01_10, 1000, [Series { ..index, changes: [0, -1000, 1000, 0] }]) == 990
+  expect purchase_cost(2024_01_10, 1000, [Series { ..index_changes, changes: [0, -1000, 1000, 0] }])
+    == 990
 }
 
 test "a change may be as low as -9999, and as high as an Int" {
   // 0.01 times (2^63 + 9999) / 10000 is 9223372036854.785807.
-  changes = Series { ..index, changes: [0, 0, -9999, Int.max_value()] }
-  expect cost(2024_04_10, 0.01, [changes]) == 9_223_372_036_854.79
-  expect cost(2024_03_10, 100, [changes]) == 9_223_372_036_854.79
-  expect cost(2024_04_10, 100, [changes]) fails :overflow(0)
+  changes = Series { ..index_changes, changes: [0, 0, -9999, Int.max_value()] }
+  expect purchase_cost(2024_04_10, 0.01, [changes]) == 9_223_372_036_854.79
+  expect purchase_cost(2024_03_10, 100, [changes]) == 9_223_372_036_854.79
+  expect purchase_cost(2024_04_10, 100, [changes]) fails :overflow(0)
 }
 
 test "a change of -10000 or lower is a bad level" {
-  bad = Series { ..index, changes: [2500, each(-10000, -10001, Int.min_value()), 2500, 2500] }
+  bad = Series {
+    ..index_changes,
+    changes: [2500, each(-10000, -10001, Int.min_value()), 2500, 2500],
+  }
+
   expect filled(books, [bad]) fails :bad_index_level(Entry {
     series: 0,
     position: 1,
     is_change: true,
   })
 
-  expect message([bad])
+  expect message(books, [bad])
     == "series 0, entry 1: the change is -10000 or lower, a fall of 100% or more"
 }
 
@@ -137,34 +105,34 @@ test "a month that's repeated with another change conflicts" {
     is_change: true,
   })
 
-  expect message([bad]) == "series 0, entry 4: the month already has another change"
+  expect message(books, [bad]) == "series 0, entry 4: the month already has another change"
 }
 
 test "a series with both levels and changes, neither, or the wrong number is malformed" {
   bad = each(
-    Series { ..index, levels: [125, 160, 200, 250] },
-    Series { ..index, levels: [125] },
-    Series { ..index, levels: [125, 160, 200, 250], changes: [2500] },
-    Series { ..index, changes: [] },
-    Series { ..index, changes: [2500, 2800, 2500] },
-    Series { ..index, months: [2024_02] },
-    Series { ..index, months: [] },
+    Series { ..index_changes, levels: [125, 160, 200, 250] },
+    Series { ..index_changes, levels: [125] },
+    Series { ..index_changes, levels: [125, 160, 200, 250], changes: [2500] },
+    Series { ..index_changes, changes: [] },
+    Series { ..index_changes, changes: [2500, 2800, 2500] },
+    Series { ..index_changes, months: [2024_02] },
+    Series { ..index_changes, months: [] },
   )
 
   expect filled(books, [bad]) fails :bad_series(0)
-  expect message([bad])
+  expect message(books, [bad])
     == "series 0 needs at least one month, and either a level for each or a change for each"
 }
 
 test "a change needs a real month, though the one before it may be in the year 999" {
   bad = Series { months: [2024_05, each(2024_00, 999_12, Int.min_value())], changes: [1, 1] }
   expect filled([], [bad]) fails :bad_index_month(Entry { series: 0, position: 1, is_change: true })
-  expect cost(2024_05_10, 1, [Series { months: [2024_05, 1000_01], changes: [1, 1] }]) == 1
+  expect purchase_cost(2024_05_10, 1, [Series { months: [2024_05, 1000_01], changes: [1, 1] }]) == 1
 }
 
 test "changes that begin before their predecessor are unlinked" {
   levels = Series { months: [2024_04, 2024_05], levels: [200, 250] }
-  expect cost(2024_05_10, 1000, [levels, from_march]) fails :no_link(Link {
+  expect purchase_cost(2024_05_10, 1000, [levels, from_march]) fails :no_link(Link {
     series: 1,
     month: 2024_03,
   })
@@ -175,59 +143,54 @@ const without_march = Series { months: [2024_02, 2024_04, 2024_05], changes: [25
 test "money isn't carried across a month that has no change" {
   date = each(2024_01_10, 2024_02_10, 2024_03_10)
   later = Series { months: [2024_04, 2024_05], levels: [100, 150] }
-  expect cost(date, 1000, [without_march]) fails :missing_month(2024_03)
-  expect cost(date, 1000, [without_march, later]) fails :missing_month(2024_03)
+  expect purchase_cost(date, 1000, [without_march]) fails :missing_month(2024_03)
+  expect purchase_cost(date, 1000, [without_march, later]) fails :missing_month(2024_03)
 
   earlier = Series { months: [2023_06, 2024_01, 2024_03], levels: [100, 150, 200] }
-  expect cost(2023_06_10, 1000, [earlier, without_march]) fails :missing_month(2024_03)
+  expect purchase_cost(2023_06_10, 1000, [earlier, without_march]) fails :missing_month(2024_03)
 }
 
 test "a skipped month is needed for a movement before it or in it, but not after it" {
   skipping = Series { ..without_march, changes: [1000, 1000, 1000] }
-  expect cost(each(2024_01_10, 2024_03_10), 1000, [skipping]) fails :missing_month(2024_03)
-  expect cost(2024_04_10, 1000, [skipping]) == 1100
+  expect purchase_cost(each(2024_01_10, 2024_03_10), 1000, [skipping]) fails :missing_month(2024_03)
+  expect purchase_cost(2024_04_10, 1000, [skipping]) == 1100
 }
 
 test "a caller who passed only changes isn't told of a missing level alone" {
-  expect message([without_march]) == "the price index has no level or change for 2024-03"
+  expect message(books, [without_march]) == "the price index has no level or change for 2024-03"
 }
 
 test "of several months that have no change, the first after the movement is named" {
   gappy = Series { months: [2023_10, 2023_12, 2024_05], changes: [1, 1, 1] }
-  expect cost(2023_10_10, 1000, [gappy]) fails :missing_month(2023_11)
-  expect cost(2023_12_10, 1000, [gappy]) fails :missing_month(2024_01)
+  expect purchase_cost(2023_10_10, 1000, [gappy]) fails :missing_month(2023_11)
+  expect purchase_cost(2023_12_10, 1000, [gappy]) fails :missing_month(2024_01)
 }
 
 test "a gap before every movement, after closing or after a link doesn't matter" {
-  expect cost(2024_04_10, 1000, [without_march]) == 1250
+  expect purchase_cost(2024_04_10, 1000, [without_march]) == 1250
   expect filled([], [without_march]).costs == []
 
   runs_on = Series { months: [2024_05, 2024_08], changes: [2500, 2500] }
-  expect cost(2024_04_10, 1000, [runs_on]) == 1250
+  expect purchase_cost(2024_04_10, 1000, [runs_on]) == 1250
 
   levels = Series { months: [2024_02, 2024_05], levels: [100, 200] }
-  expect cost(2024_01_10, 1000, [without_march, levels]) == 2500
+  expect purchase_cost(2024_01_10, 1000, [without_march, levels]) == 2500
 }
 
 test "a link can't be in a gap" {
   expect filled([], [without_march, from_march]) fails :no_link(Link { series: 1, month: 2024_03 })
 }
 
-const index_levels = Series {
-  months: [2024_01, 2024_02, 2024_03, 2024_04, 2024_05],
-  levels: [100, 125, 160, 200, 250],
-}
-
 // These begin in January too.
-const tenths = Series { ..index, changes: [1000, 1000, 1000, 1000] }
+const tenths = Series { ..index_changes, changes: [1000, 1000, 1000, 1000] }
 
 test "a caller is told that two series begin in the same month" {
   series = each([index_levels, tenths], [tenths, index_levels])
-  expect message(series) == "series 1 and the one before it both begin in 2024-01"
+  expect message(books, series) == "series 1 and the one before it both begin in 2024-01"
 }
 
 test "series that begin together are refused, even if they agree or no movement needs them" {
-  rows = List.filled(each(1, 0), Row { date: 2024_01_10, amount: 1000 })
+  rows = List.filled(each(1, 0), buy(2024_01_10, 1, 1000))
   series = each([index_levels, tenths], [tenths, index_levels], [index_levels, index_levels])
   expect filled(rows, series) fails :same_start(Link { series: 1, month: 2024_01 })
 }
@@ -236,8 +199,9 @@ test "a series in the middle isn't ignored either" {
   first = Series { months: [2024_01, 2024_02, 2024_03], levels: [100, 125, 160] }
   middle = Series { months: [2024_03, 2024_04], levels: [80, 100] }
   link = Link { series: 2, month: 2024_03 }
-  expect cost(2024_01_10, 1000, [first, middle, from_march]) fails :same_start(at) and at == link
-  expect cost(2024_01_10, 1000, [first, from_march]) == 2500
+  expect purchase_cost(2024_01_10, 1000, [first, middle, from_march]) fails :same_start(at)
+    and at == link
+  expect purchase_cost(2024_01_10, 1000, [first, from_march]) == 2500
 }
 
 test "a series of just one month may begin with the next, but not with the one before" {
@@ -247,13 +211,13 @@ test "a series of just one month may begin with the next, but not with the one b
   )
 
   link = Link { series: 1, month: 2024_01 }
-  expect cost(2024_01_10, 1000, [january, tenths]) == 1464.10
-  expect cost(2024_01_10, 1000, [tenths, january]) fails :same_start(at) and at == link
+  expect purchase_cost(2024_01_10, 1000, [january, tenths]) == 1464.10
+  expect purchase_cost(2024_01_10, 1000, [tenths, january]) fails :same_start(at) and at == link
 }
 
 test "a series that begins later takes over where it overlaps" {
   later = Series { ..from_march, changes: [1000, 1000] }
-  expect cost(2024_01_10, 1000, [index_levels, later]) == 1936
+  expect purchase_cost(2024_01_10, 1000, [index_levels, later]) == 1936
 }
 
 // There are few of these, so that months often repeat or meet. The first isn't a real one.
@@ -266,8 +230,8 @@ test "a refusal that speaks of levels or changes names the kind that was passed"
   figures = drawn.map(entries => entries.map(entry => entry.1))
   levels = List.filled_by(drawn.size, at => Series { months: months[at], levels: figures[at] })
   changes = List.filled_by(drawn.size, at => Series { months: months[at], changes: figures[at] })
-  of_levels = message(levels)
-  of_changes = message(changes)
+  of_levels = message(books, levels)
+  of_changes = message(books, changes)
   expect of_levels.contains("level") or not of_levels.contains("change")
   expect of_changes.contains("change") or not of_changes.contains("level")
 }

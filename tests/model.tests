@@ -1,8 +1,8 @@
 // Compares the library with a slow model that follows the calendar, and moves one unit at a time.
 
 import random
-import /restate { restate }
-import /src/movements { Kind, Money, Movements }
+import ./helpers
+import /src/movements { Kind, Money }
 import /src/price_index { Series }
 import /src/problem { Link }
 
@@ -10,6 +10,7 @@ import /src/problem { Link }
 // each.
 const months = 6
 
+// A movement in the model's own months and units.
 data Row {
   product: Int,
   month: Int,
@@ -179,14 +180,14 @@ fn in_calendar_order(rows: [Row]) -> List<Int> {
 }
 
 fn actual(books: Books) -> Outcome {
-  rows = books.rows
-  products = rows.map(row => row.product)
-  dates = rows.map(row => 100 * books.calendar[row.month - 1] + row.day)
-  kinds = rows.map(row => row.kind)
-  quantities = rows.map(row => row.quantity * books.pack_size)
-  amounts = rows.map(row => Money.units(row.cents))
-  originals = rows.map(row => row.original)
-  movements = Movements { products, dates, kinds, quantities, amounts, originals }
+  rows = books.rows.map(row => helpers.Row {
+    product: row.product,
+    date: 100 * books.calendar[row.month - 1] + row.day,
+    kind: row.kind,
+    quantity: row.quantity * books.pack_size,
+    amount: Money.units(row.cents),
+    original: row.original,
+  })
 
   listed = books.series.map(one => one.map((month, _) => books.calendar[month - 1]))
   given = books.series.map(one => one.values())
@@ -196,17 +197,7 @@ fn actual(books: Books) -> Outcome {
     Series { months: listed[at], levels: given[at] }
   })
 
-  stale = List.filled(rows.size, Money(-77))
-  var costs = copy stale, margins = copy stale, stock = copy stale
-  restate(
-    movements,
-    series,
-    books.calendar[books.closing - 1],
-    edit costs,
-    edit margins,
-    edit stock,
-  ) catch problem {
-    expect costs == stale and margins == stale and stock == stale
+  columns = helpers.filled(rows, series, books.calendar[books.closing - 1]) catch problem {
     if problem is :missing_month(_) { return :missing_month }
     if problem is :overflow(at) { return :overflow(at) }
     if problem is :bad_original(at) { return :bad_original(at) }
@@ -218,9 +209,9 @@ fn actual(books: Books) -> Outcome {
   }
 
   :filled(List.filled_by(rows.size, at => Figures {
-    cost: costs[at].units,
-    margin: margins[at].units,
-    stock: stock[at].units,
+    cost: columns.costs[at].units,
+    margin: columns.margins[at].units,
+    stock: columns.stock[at].units,
   }))
 }
 

@@ -1,55 +1,10 @@
-// Books with returns, worked out by hand. They close in May 2024.
+// Books with returns, worked out by hand. They close in May 2024, and use `index_levels` unless a
+// test gives another series.
 
-import /restate { describe, restate }
-import /src/movements { Kind, Money, Movements }
+import ./helpers { Columns, Row, buy, filled, index_levels, sell, send_back, take_back }
+import /restate { describe }
+import /src/movements { Money }
 import /src/price_index { Series }
-
-data Row { product: Int = 1, date: Int, kind: Kind, quantity: Int, amount: Money, original: Int }
-
-data Columns { costs: List<Money>, margins: List<Money>, stock: List<Money> }
-
-// Only a return should look at its original.
-fn buy(date: Int, quantity: Int, amount: Money) -> Row {
-  Row { date, kind: :purchase, quantity, amount, original: -9 }
-}
-
-fn sell(date: Int, quantity: Int, amount: Money) -> Row {
-  Row { date, kind: :sale, quantity, amount, original: 99 }
-}
-
-fn take_back(date: Int, quantity: Int, amount: Money, of: Int) -> Row {
-  Row { date, kind: :customer_return, quantity, amount, original: of }
-}
-
-fn send_back(date: Int, quantity: Int, amount: Money, of: Int) -> Row {
-  Row { date, kind: :supplier_return, quantity, amount, original: of }
-}
-
-const index = Series {
-  months: [2024_01, 2024_02, 2024_03, 2024_04, 2024_05],
-  levels: [100, 125, 160, 200, 250],
-}
-
-// If the call is refused, it has to leave the columns alone.
-fn filled_from(rows: [Row], originals: [Int], series: Series) -> Columns {
-  products = rows.map(row => row.product)
-  dates = rows.map(row => row.date)
-  kinds = rows.map(row => row.kind)
-  quantities = rows.map(row => row.quantity)
-  amounts = rows.map(row => row.amount)
-  movements = Movements { products, dates, kinds, quantities, amounts, originals }
-
-  stale = List.filled(rows.size, Money(-77))
-  var costs = copy stale, margins = copy stale, stock = copy stale
-  restate(movements, [series], 2024_05, edit costs, edit margins, edit stock) catch problem {
-    expect costs == stale and margins == stale and stock == stale
-    fail problem
-  }
-
-  Columns { costs, margins, stock }
-}
-
-fn filled(rows: [Row]) -> Columns { filled_from(rows, rows.map(row => row.original), index) }
 
 fn base() -> List<Row> {
   [buy(2024_01_10, 10, 1000), buy(2024_02_10, 10, 1500), sell(2024_03_10, 12, 2400)]
@@ -61,12 +16,12 @@ const most = Money.units(Int.max_value())
 
 test "books without returns may give originals or leave them out" {
   expected = Columns { costs: [2500, 3000, 3100], margins: [0, 0, 650], stock: [0, 2400, 0] }
-  expect filled(base()) == expected and filled_from(base(), [], index) == expected
+  expect filled(base()) == expected and filled(base(), originals: []) == expected
 }
 
 test "originals that are neither empty nor as long as the rest are uneven" {
   originals = List.filled(each(1, 2, 5), 2)
-  expect filled_from(each(base(), three_back(), []), originals, index) fails :uneven_columns
+  expect filled(each(base(), three_back(), []), originals: originals) fails :uneven_columns
 }
 
 test "a customer return goes back into its sale's purchases, the last taken first" {
@@ -133,7 +88,7 @@ test "a customer return has to name a sale of its product that isn't later" {
     Row { ..good, product: 2 },
   )
   expect filled(base() + [bad]) fails :bad_original(3)
-  expect filled_from(three_back(), [], index) fails :bad_original(3)
+  expect filled(three_back(), originals: []) fails :bad_original(3)
 }
 
 test "a bad date is blamed on its own row, and not on a return that names it" {
@@ -148,7 +103,7 @@ test "a customer return is refused for what any row would be" {
   expect filled(base() + [take_back(2024_04_10, 3, most, of: 2)]) fails :overflow(3)
 
   no_april = Series { months: [2024_01, 2024_02, 2024_03, 2024_05], levels: [100, 125, 160, 250] }
-  expect filled_from(three_back(), [0, 0, 0, 2], no_april) fails :missing_month(2024_04)
+  expect filled(three_back(), [no_april]) fails :missing_month(2024_04)
 }
 
 test "a customer return overflows if it brings back a cent more than the largest sale took" {
@@ -210,7 +165,7 @@ test "a supplier return has to name a purchase of its product that isn't later" 
     Row { ..good, product: 2 },
   )
   expect filled(base() + [bad]) fails :bad_original(3)
-  expect filled_from(base() + [good], [], index) fails :bad_original(3)
+  expect filled(base() + [good], originals: []) fails :bad_original(3)
 }
 
 test "a supplier return needs units, and a refund and a value within the limit" {
@@ -251,16 +206,16 @@ test "a return that's entered as a purchase is valued at its refund, and has no 
 
 test "an original of 0 means row 0, and one that's left at -1 is refused" {
   rows = base()[..2] + [send_back(2024_05_10, 4, 600, of: 1)]
-  meant = filled_from(rows, [0, 0, 1], index)
+  meant = filled(rows, originals: [0, 0, 1])
   expect meant.costs[2] == -1200 and meant.margins[2] == -600
 
-  forgotten = filled_from(rows, [0, 0, 0], index)
+  forgotten = filled(rows, originals: [0, 0, 0])
   expect forgotten.costs[2] == -1000 and forgotten.margins[2] == -400
-  expect filled_from(rows, [-1, -1, -1], index) fails :bad_original(2)
+  expect filled(rows, originals: [-1, -1, -1]) fails :bad_original(2)
 }
 
 test "a full refund shows a loss if a sale was charged for that unit, and it can still come back" {
-  flat = Series { ..index, levels: [1, 1, 1, 1, 1] }
+  flat = Series { ..index_levels, levels: [1, 1, 1, 1, 1] }
   rows = [
     buy(2024_01_10, 1, 100),
     buy(2024_01_11, 1, 900),
@@ -268,12 +223,12 @@ test "a full refund shows a loss if a sale was charged for that unit, and it can
     send_back(2024_01_13, 1, 100, of: 0),
   ]
 
-  columns = filled_from(rows, [-1, -1, -1, 0], flat)
+  columns = filled(rows, [flat])
   expect columns.costs == [100, 900, 100, -900]
   expect columns.margins == [0, 0, 400, -800]
   expect columns.stock == [0, 0, 0, 0]
 
-  later = filled_from(rows + [take_back(2024_01_14, 1, 500, of: 2)], [-1, -1, -1, 0, 2], flat)
+  later = filled(rows + [take_back(2024_01_14, 1, 500, of: 2)], [flat])
   expect later.costs == [100, 900, 100, -900, -100]
   expect later.margins == [0, 0, 400, -800, -400]
   expect later.stock == [100, 0, 0, 0, 0]
