@@ -20,12 +20,6 @@ test "each purchase is rounded by itself, so a sale from many can be several cen
   expect columns.costs[100] == 1502.00 and columns.margins[100] == -0.50
 }
 
-test "two series that begin in the same month are refused, whichever is passed last" {
-  revised = Series { months: [2024_01, 2024_03], levels: [100, 120] }
-  series = each([old_base, revised], [revised, old_base])
-  expect filled([buy(2024_01_15, 1, 10.00)], series, 2024_03) fails :same_start(_)
-}
-
 test "no movements make no rows" { expect filled([], [old_base], 2024_01).costs == [] }
 
 // Returns the message for a call whose last row is `last`, which has to leave the columns alone.

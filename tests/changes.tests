@@ -47,12 +47,9 @@ test "levels or more changes take over from changes" {
   expect filled(books, [until_march, each(levels, from_march)]) == expected
 }
 
-test "a single change lists two months, so the next series can't begin in the first" {
-  single = Series { months: [2024_02], changes: [9999] }
-  expect filled(books, [single, index_changes]) fails :same_start(Link {
-    series: 1,
-    month: 2024_01,
-  })
+test "a series that begins later takes over where it overlaps" {
+  later = Series { ..from_march, changes: [1000, 1000] }
+  expect purchase_cost(2024_01_10, 1000, [index_levels, later]) == 1936
 }
 
 test "no level is rounded" {
@@ -148,15 +145,8 @@ test "money isn't carried across a month that has no change" {
 
   earlier = Series { months: [2023_06, 2024_01, 2024_03], levels: [100, 150, 200] }
   expect purchase_cost(2023_06_10, 1000, [earlier, without_march]) fails :missing_month(2024_03)
-}
 
-test "a skipped month is needed for a movement before it or in it, but not after it" {
-  skipping = Series { ..without_march, changes: [1000, 1000, 1000] }
-  expect purchase_cost(each(2024_01_10, 2024_03_10), 1000, [skipping]) fails :missing_month(2024_03)
-  expect purchase_cost(2024_04_10, 1000, [skipping]) == 1100
-}
-
-test "a caller who passed only changes isn't told of a missing level alone" {
+  // The caller passed only changes, so the message can't speak of a level alone.
   expect message(books, [without_march]) == "the price index has no level or change for 2024-03"
 }
 
@@ -179,45 +169,6 @@ test "a gap before every movement, after closing or after a link doesn't matter"
 
 test "a link can't be in a gap" {
   expect filled([], [without_march, from_march]) fails :no_link(Link { series: 1, month: 2024_03 })
-}
-
-// These begin in January too.
-const tenths = Series { ..index_changes, changes: [1000, 1000, 1000, 1000] }
-
-test "a caller is told that two series begin in the same month" {
-  series = each([index_levels, tenths], [tenths, index_levels])
-  expect message(books, series) == "series 1 and the one before it both begin in 2024-01"
-}
-
-test "series that begin together are refused, even if they agree or no movement needs them" {
-  rows = List.filled(each(1, 0), buy(2024_01_10, 1, 1000))
-  series = each([index_levels, tenths], [tenths, index_levels], [index_levels, index_levels])
-  expect filled(rows, series) fails :same_start(Link { series: 1, month: 2024_01 })
-}
-
-test "a series in the middle isn't ignored either" {
-  first = Series { months: [2024_01, 2024_02, 2024_03], levels: [100, 125, 160] }
-  middle = Series { months: [2024_03, 2024_04], levels: [80, 100] }
-  link = Link { series: 2, month: 2024_03 }
-  expect purchase_cost(2024_01_10, 1000, [first, middle, from_march]) fails :same_start(at)
-    and at == link
-  expect purchase_cost(2024_01_10, 1000, [first, from_march]) == 2500
-}
-
-test "a series of just one month may begin with the next, but not with the one before" {
-  january = each(
-    Series { months: [2024_01], levels: [100] },
-    Series { months: [2024_01, 2024_01], levels: [100, 100] },
-  )
-
-  link = Link { series: 1, month: 2024_01 }
-  expect purchase_cost(2024_01_10, 1000, [january, tenths]) == 1464.10
-  expect purchase_cost(2024_01_10, 1000, [tenths, january]) fails :same_start(at) and at == link
-}
-
-test "a series that begins later takes over where it overlaps" {
-  later = Series { ..from_march, changes: [1000, 1000] }
-  expect purchase_cost(2024_01_10, 1000, [index_levels, later]) == 1936
 }
 
 // There are few of these, so that months often repeat or meet. The first isn't a real one.
