@@ -132,7 +132,7 @@ Every call ends, and none panics, unless memory runs out.
 - Series of changes, alone and mixed with levels, are compared with that model on 6,000 more, many of which have gaps. Examples check which of several skipped months is named.
 - That a refusal's message doesn't speak only of levels to a caller who passed changes, or the other way round.
 - That taking a return out of the books doesn't change the cost or margin of a row that comes before it.
-- The built library, called from Go. All three columns are compared with a model in Go's big integers, on a million movements and on 20,000 small sets of books with numbers of any size, both with and without returns. A million rows with returns have to take less than 20 s. One test has a chain of 1,200 series. Others have a million movements with 20 years of changes, and a series with a change for every month up to the year 9999.
+- The built library, called from Go. All three columns are compared with a model in Go's big integers, on a million movements and on 20,000 small sets of books with numbers of any size, both with and without returns. A million rows have to take less than 20 s. One test has a chain of 1,200 series. Others have a million movements with 20 years of changes, and a series with a change for every month up to the year 9999.
 - The Go wrapper: each error's fields and wording, calls from several goroutines, and each column in each kind of memory, such as a struct's array or a mapping.
 - A job in a module of its own, with and without `go mod vendor`.
 

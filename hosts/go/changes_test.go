@@ -13,9 +13,6 @@ import (
 // calendarMonths is how many months there are in the years 1000 to 9999.
 const calendarMonths = 9000 * 12
 
-// sinceYear1000 returns the nth month after January 1000.
-func sinceYear1000(n int) int64 { return month(n) - (2005-1000)*100 }
-
 // compounded returns the exact growth from each month to the last, for changes that begin in month 1.
 func compounded(changes []int64) map[int64]*big.Rat {
 	growth := map[int64]*big.Rat{month(len(changes)): big.NewRat(1, 1)}
@@ -52,17 +49,17 @@ func TestLongSeriesOfChanges(t *testing.T) {
 		rng := rand.New(rand.NewSource(10))
 		var series Series
 		for n := 1; n < c.months; n++ {
-			series.Months = append(series.Months, sinceYear1000(n))
+			series.Months = append(series.Months, monthSince(1000, n))
 			series.Changes = append(series.Changes, rng.Int63n(201)-100)
 		}
 
-		j := job{series: []Series{series}, closing: sinceYear1000(c.months - 1), out: NewColumns(c.purchases)}
+		j := job{series: []Series{series}, closing: monthSince(1000, c.months-1), out: NewColumns(c.purchases)}
 		var want []int64
 		top, bottom := big.NewInt(1), big.NewInt(1)
 		for n := c.months - 1; n >= 0; n-- {
 			if n%(c.months/c.purchases) == 0 {
 				amount := rng.Int63n(math.MaxInt64 / 1000)
-				j.add(Purchase, 1, sinceYear1000(n)*100+1, 1, amount, -1)
+				j.add(Purchase, 1, monthSince(1000, n)*100+1, 1, amount, -1)
 				want = append(want, nearest(amount, top, bottom).Int64())
 			}
 			if n > 0 {

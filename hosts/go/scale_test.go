@@ -20,8 +20,11 @@ const (
 	lastMonth       = monthsPerSeries * seriesCount
 )
 
-// month returns the nth month after January 2005.
-func month(n int) int64 { return int64((2005+n/12)*100 + n%12 + 1) }
+// monthSince returns the nth month after January of a year.
+func monthSince(year, n int) int64 { return int64((year+n/12)*100 + n%12 + 1) }
+
+// month returns the nth month after January 2005, when most of these books begin.
+func month(n int) int64 { return monthSince(2005, n) }
 
 // inflation makes twenty years of series whose levels have 12 decimal places, so that a spliced
 // ratio is far beyond 128 bits. It also returns the exact growth from each month to the last, which
@@ -119,48 +122,7 @@ func jobWithReturns(size, products int, reach, seed int64) (job, map[int64]*big.
 	return j, growth
 }
 
-// nearestCent rounds cents times growth, with half a cent going up.
-func nearestCent(cents int64, growth *big.Rat) int64 {
-	n := new(big.Int).Mul(big.NewInt(2*cents), growth.Num())
-	n.Add(n, growth.Denom())
-	return n.Div(n, growth.Denom()).Int64() / 2
-}
-
-func TestLargeBooks(t *testing.T) {
-	for _, products := range []int{1, 50_000} {
-		j, growth := randomJob(*rows, products, 1)
-		start := time.Now()
-		if err := j.run(); err != nil {
-			t.Fatal(err)
-		}
-		t.Logf("%d rows of %d products took %v", *rows, products, time.Since(start))
-
-		unaccounted := make([]int64, products)
-		for row, product := range j.Products {
-			cost, margin, stock := j.out.RestatedCosts[row], j.out.RealMargins[row], j.out.StockValues[row]
-			restated := nearestCent(j.Amounts[row], growth[j.Dates[row]/100])
-			if cost+margin != restated {
-				t.Fatalf("row %d has cost %d and margin %d, but is worth %d", row, cost, margin, restated)
-			}
-			if j.Kinds[row] == Purchase {
-				unaccounted[product] += restated - stock
-			} else {
-				unaccounted[product] -= cost
-			}
-		}
-		for product, cents := range unaccounted {
-			if cents != 0 {
-				t.Fatalf("product %d is out by %d cents", product, cents)
-			}
-		}
-
-		if want, refusal := modeled(j, growth); refusal != nil || !reflect.DeepEqual(j.out, want) {
-			t.Fatalf("with %d products, the columns aren't the model's", products)
-		}
-	}
-}
-
-// expectBalanced runs a large job with returns, which may take seconds, and can't lose a cent.
+// expectBalanced runs a large job, which may take seconds, and can't lose a cent.
 func expectBalanced(t *testing.T, j job) {
 	t.Helper()
 	start := time.Now()
@@ -171,12 +133,13 @@ func expectBalanced(t *testing.T, j job) {
 
 	unaccounted, returns := map[int64]int64{}, 0
 	for row, product := range j.Products {
-		if kind := j.Kinds[row]; kind == Sale || kind == CustomerReturn {
+		kind := j.Kinds[row]
+		if kind == Sale || kind == CustomerReturn {
 			unaccounted[product] -= j.out.RestatedCosts[row]
 		} else {
 			unaccounted[product] += j.out.RestatedCosts[row] - j.out.StockValues[row]
 		}
-		if j.Originals[row] >= 0 {
+		if kind == CustomerReturn || kind == SupplierReturn {
 			returns++
 		}
 	}
@@ -189,6 +152,22 @@ func expectBalanced(t *testing.T, j job) {
 	t.Logf("%d rows of %d products, with %d returns, took %v", len(j.Products), len(unaccounted), returns, took)
 	if limit := time.Duration(len(j.Products)) * 20 * time.Microsecond; took > limit {
 		t.Errorf("that's more than %v", limit)
+	}
+}
+
+func TestLargeBooks(t *testing.T) {
+	for _, products := range []int{1, 50_000} {
+		j, growth := randomJob(*rows, products, 1)
+		expectBalanced(t, j)
+		for row, amount := range j.Amounts {
+			cost, margin, factor := j.out.RestatedCosts[row], j.out.RealMargins[row], growth[j.Dates[row]/100]
+			if restated := nearest(amount, factor.Num(), factor.Denom()).Int64(); cost+margin != restated {
+				t.Fatalf("row %d has cost %d and margin %d, but is worth %d", row, cost, margin, restated)
+			}
+		}
+		if want, refusal := modeled(j, growth); refusal != nil || !reflect.DeepEqual(j.out, want) {
+			t.Fatalf("with %d products, the columns aren't the model's", products)
+		}
 	}
 }
 
