@@ -1,4 +1,7 @@
-import ./tests/helpers { Row, buy, fill, filled, message, sell, used_columns }
+import ./src/problem { Entry, Link }
+import ./tests/helpers {
+  Row, buy, fill, filled, index_levels, message, purchase_cost, sell, used_columns,
+}
 
 // Prices double from January to March, and go up by half again by May. April is missing.
 const old_base = Series { months: [2024_01, 2024_02, 2024_03], levels: [400, 500, 800] }
@@ -18,6 +21,22 @@ test "each purchase is rounded by itself, so a sale from many can be several cen
   rows = List.filled(100, buy(2024_03_01, 1, 10.01)) + [sell(2024_03_02, 100, 1001.00)]
   columns = filled(rows, [new_base], originals: [])
   expect columns.costs[100] == 1502.00 and columns.margins[100] == -0.50
+}
+
+test "a series that begins after closing isn't used, but has to be good and linked" {
+  until_june = Series {
+    months: [2024_01, 2024_02, 2024_03, 2024_04, 2024_05, 2024_06],
+    levels: [100, 125, 160, 200, 250, 300],
+  }
+
+  later = Series { months: [2024_06, 2024_07], levels: [100, 999] }
+  expect purchase_cost(2024_01_10, 1000, [until_june, later]) == 2500
+  expect purchase_cost(2024_01_10, 1000, [index_levels, later]) fails :no_link(link)
+    and link == Link { series: 1, month: 2024_06 }
+
+  bad = Series { ..later, levels: [100, 0] }
+  expect purchase_cost(2024_01_10, 1000, [until_june, bad]) fails :bad_index_level(entry)
+    and entry == Entry { series: 1, position: 1 }
 }
 
 test "no movements make no rows" { expect filled([], [old_base], 2024_01).costs == [] }

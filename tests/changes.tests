@@ -167,6 +167,26 @@ test "a gap before every movement, after closing or after a link doesn't matter"
   expect purchase_cost(2024_01_10, 1000, [without_march, levels]) == 2500
 }
 
+// The library keeps a level for every tenth year from a series' start, which here is January 2014.
+test "a change or a gap in the month that ends a decade counts as any other does" {
+  months = List.filled_by(124, n => 2014_01 + (n + 1) / 12 * 100 + (n + 1) % 12)
+  changes = months.map(month => match month {
+    2024_01 => 10_000
+    2024_02 => 5000
+    else => 0
+  })
+
+  rows = [2014_01_10, 2023_12_10, 2024_01_10, 2024_02_10].map(date => buy(date, 1, 100))
+  columns = filled(rows, [Series { months, changes }])
+  expect columns.costs == [300, 300, 150, 100] and columns.stock == columns.costs
+
+  other_months = months.filter(month => month != 2024_01)
+  other_changes = changes.filter(change => change != 10_000)
+  skipping = Series { months: other_months, changes: other_changes }
+  expect filled(rows, [skipping]) fails :missing_month(2024_01)
+  expect purchase_cost(2024_02_10, 100, [skipping]) == 100
+}
+
 test "a link can't be in a gap" {
   expect filled([], [without_march, from_march]) fails :no_link(Link { series: 1, month: 2024_03 })
 }

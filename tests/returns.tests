@@ -177,6 +177,45 @@ test "a supplier return needs units, and a refund and a value within the limit" 
   expect filled(rows + [send_back(2024_05_03, 2, 0, of: 0)]) fails :overflow(3)
 }
 
+test "free goods are sold and come back as any others do" {
+  columns = filled([
+    buy(2024_01_10, 2, 0),
+    buy(2024_02_10, 2, 500),
+    sell(2024_03_10, 3, 960),
+    take_back(2024_04_10, 2, 640, of: 2),
+  ])
+  expect columns.costs == [0, 1000, 500, -500]
+  expect columns.margins == [0, 0, 1000, -300]
+  expect columns.stock == [0, 1000, 0, 0]
+}
+
+test "both kinds of return are restated when prices fall" {
+  falling = Series { ..index_levels, levels: [250, 200, 160, 125, 100] }
+  rows = [
+    buy(2024_01_10, 10, 1000),
+    sell(2024_03_10, 4, 360),
+    take_back(2024_04_10, 1, 90, of: 1),
+    send_back(2024_05_10, 2, 200, of: 0),
+  ]
+
+  columns = filled(rows, [falling])
+  expect columns.costs == [400, 160, -40, -80]
+  expect columns.margins == [0, 65, -32, 120]
+  expect columns.stock == [200, 0, 0, 0]
+}
+
+test "of a short sale and a return of too many, the lower product's is named" {
+  short = sell(2024_01_10, 1, 100)
+  others = [
+    buy(2024_01_10, 2, 200),
+    sell(2024_02_10, 1, 150),
+    take_back(2024_05_10, 2, 300, of: 2),
+  ].map(row => Row { ..row, product: -3 })
+
+  expect filled([Row { ..short, product: 2 }] + others) fails :too_many_returned(3)
+  expect filled([Row { ..short, product: -4 }] + others) fails :not_held(0)
+}
+
 test "the reasons for refusing a return name its row" {
   expect describe(:bad_original(3))
     == "row 3: the original isn't a row that this return can reverse"

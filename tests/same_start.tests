@@ -37,6 +37,15 @@ test "a series of just one month may begin with the next, but not with the one b
     and link == in_january
 }
 
+test "series of just one month may come between two others, and change nothing" {
+  first = Series { months: [2024_01, 2024_02, 2024_03], levels: [100, 125, 160] }
+  march = Series { months: [2024_03], levels: [80] }
+  march_again = Series { months: [2024_03], levels: [7] }
+  last = Series { months: [2024_04, 2024_05], changes: [2500, 2500] }
+  expect purchase_cost(2024_01_10, 1000, [first, march, last]) == 2500
+  expect purchase_cost(2024_01_10, 1000, [first, march, march_again, last]) == 2500
+}
+
 test "a single change lists two months, so the next series can't begin in the first" {
   single = Series { months: [2024_02], changes: [9999] }
   expect purchase_cost(2024_01_10, 1000, [single, index_changes]) fails :same_start(link)
