@@ -13,6 +13,7 @@ import ./src/price_index {
   Ratio, Series, has_month, has_no_gap, is_factor, is_restated, restated_cents,
 }
 import ./src/problem { Problem }
+import ./src/valuation
 
 // Fills three columns, with a row for each movement, in the money of the closing month:
 // - `restated_costs`: what a purchase cost, or what the goods in a sale cost. For a return, it's
@@ -124,7 +125,7 @@ export fn restate(
   claim if succeeds {
     every at, row in exact {
       every low: Int, high: Int {
-        if row.kind is not :purchase and costing.has_unit_costs(exact, row, low, high) {
+        if row.kind is not :purchase and valuation.has_unit_costs(exact, row, low, high) {
           low * row.quantity <= restated_costs[at].units.abs() <= high * row.quantity
         }
       }

@@ -2,12 +2,13 @@
 
 part books_proofs
 
-import ./costing { Row }
+import ./costing
 import ./ledger
 import ./movements { Kind, Money, Movements, is_return }
 import ./price_index { Series, has_month, would_guess }
 import ./problem { Problem }
 import ./sums
+import ./valuation { Row }
 
 // The movements in the closing month's money.
 pub spec fn restated(movements: Movements, series: [Series], closing: Int) -> [Row] {

@@ -94,7 +94,7 @@ pub proof fn laws_hold(rows: [Row]) {
   claim every at: Size, low: Int, high: Int {
     if rows.get(at) is some(row)
         and row.kind is not :purchase
-        and costing.has_unit_costs(rows, row, low, high) {
+        and valuation.has_unit_costs(rows, row, low, high) {
       low * row.quantity <= ledger.cost(rows, at).abs() <= high * row.quantity
     }
   } by {

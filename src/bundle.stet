@@ -4,7 +4,7 @@ part bundle_rules
 
 import ./calendar { Date }
 import ./movements { Amount, Movement, Quantity }
-import ./price_index { is_nearest, nearest }
+import ./rounding { nearest }
 import ./sums
 
 // Orders purchases by date, and then by row. The lower number is the older.

@@ -6,12 +6,8 @@
 
 part costing_proofs
 
-import ./movements { Kind }
-import ./price_index { nearest }
 import ./sums
-
-// A movement in the closing month's money. Its numbers have no limit, so it can show an overflow.
-pub spec data Row { product: Int, date: Int, kind: Kind, quantity: Int, cents: Int, original: Int }
+import ./valuation { Row, share }
 
 // Whether two rows are of one product and kind, and `a` has the earlier date, or else is the
 // earlier row.
@@ -39,9 +35,6 @@ pub spec fn units_left(rows: [Row], purchase: Int, gone: Int) -> Int {
   row = rows.get(purchase) else return 0
   max(0, min(row.quantity, ahead(rows, purchase).sum() + row.quantity - gone))
 }
-
-// The part of a row's cents that some of its units stand for, to the nearest cent.
-pub spec fn share(row: Row, units: Int) -> Int { nearest(row.cents * units, row.quantity) }
 
 // The value of what's left of each of a product's purchases, once `gone` units have been sold.
 pub spec fn values_left(rows: [Row], product: Int, gone: Int) -> [Int] {
@@ -87,15 +80,5 @@ pub spec fn is_unfilled(rows: [Row], at: Int) -> Bool {
 pub spec fn is_first_unfilled(rows: [Row], at: Int) -> Bool {
   is_unfilled(rows, at) and every other, row in rows {
     if row.product < rows[at].product or is_ahead(rows, other, at) { not is_unfilled(rows, other) }
-  }
-}
-
-// Whether every unit of a sale's product that was bought by its date cost from `low` to `high`
-// cents.
-pub spec fn has_unit_costs(rows: [Row], sale: Row, low: Int, high: Int) -> Bool {
-  every row in rows {
-    if row.kind is :purchase and row.product == sale.product and row.date <= sale.date {
-      low * row.quantity <= row.cents <= high * row.quantity
-    }
   }
 }

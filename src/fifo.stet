@@ -5,12 +5,12 @@ part fifo_rules, fifo_proofs
 
 import ./bundle { age_at, end_of, worth }
 import ./calendar { Date }
-import ./costing { Row }
 import ./ledger
 import ./movements { Money, Movement, are_linked, is_return, reversed_by }
 import ./pile { Pile, is_bounded, nothing_before, totals_are_right }
 import ./problem { Problem }
 import ./sums
+import ./valuation { Row }
 
 // What matching has made of one row.
 pub data Line {

@@ -6,9 +6,10 @@
 
 part ledger_proofs, ledger_laws, ledger_without_returns
 
-import ./costing { Row, share }
+import ./costing
 import ./movements { Kind, is_return }
 import ./sums
+import ./valuation { Row, share }
 
 // The four steps of a day. A customer return of the same day's sale goes with the sales.
 spec fn step(rows: [Row], row: Row) -> Int {

@@ -142,7 +142,7 @@ pub proof fn never_below_zero(rows: [Row], product: Int, date: Int) {
 // by its date, and no more than the dearest.
 pub proof fn is_fair(rows: [Row], at: Int, low: Int, high: Int) {
   require are_good(rows), 0 <= at < rows.size, rows[at].kind is not :purchase
-  require costing.has_unit_costs(rows, rows[at], low, high)
+  require valuation.has_unit_costs(rows, rows[at], low, high)
   claim low * rows[at].quantity <= rise(rows, at).abs() <= high * rows[at].quantity
 
   product = rows[at].product
@@ -195,7 +195,7 @@ proof fn difference_is_fair(
   cents = less(values(rows, product, higher), values(rows, product, lower))
   prove every at in 0..rows.size { low * moved[at] <= cents[at] <= high * moved[at] } by {
     if moved[at] > 0 {
-      costing.share_keeps_unit_cost(rows[at], more[at], moved[at], low, high)
+      valuation.share_keeps_unit_cost(rows[at], more[at], moved[at], low, high)
     }
   }
 

@@ -293,7 +293,11 @@ proof fn less_is_worth_less(rows: [Row], product: Int, lower: Int, higher: Int) 
   prove every at in 0..rows.size {
     values(rows, product, lower)[at] <= values(rows, product, higher)[at]
   } by {
-    costing.share_grows(rows[at], stock(rows, product, lower)[at], stock(rows, product, higher)[at])
+    valuation.share_grows(
+      rows[at],
+      stock(rows, product, lower)[at],
+      stock(rows, product, higher)[at],
+    )
   }
 }
 

@@ -173,7 +173,7 @@ pub proof fn sale_agrees(rows: [Row], sale: Int) {
     if rows[at].product == product and rows[at].kind is :purchase and turn_of(rows, at) >= turn {
       ahead_is_before(rows, at)
       units_grow(rows, product, turn, turn_of(rows, at), :purchase)
-      costing.share_grows(
+      valuation.share_grows(
         rows[at],
         costing.units_left(rows, at, gone + row.quantity),
         costing.units_left(rows, at, gone),

@@ -12,6 +12,7 @@ import ./calendar {
 }
 import ./movements { Amount, Money }
 import ./problem { Entry, Link, Problem }
+import ./rounding { is_nearest, nearest }
 
 // A price index on one base, which gives either a level or a change for each of its months. The
 // months may be in any order.
