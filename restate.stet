@@ -244,7 +244,7 @@ export fn restate(
   }
 
   prove every product: Int, date: Int {
-    movements.changes(product, date) == ledger.changes(exact, product, date)
+    movements.units_added(product, date) == ledger.units_added(exact, product, date)
   }
 
   prove every at, row in exact {

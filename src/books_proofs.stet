@@ -42,7 +42,7 @@ pub proof fn columns_balance(
     ledger.rise_has_sign(rows, at)
   }
 
-  sums.sums_add_up(sales, taken_back, ledger.rises(rows, product), bought)
+  sums.three_sums_add_up(sales, taken_back, ledger.rises(rows, product), bought)
 }
 
 pub proof fn figures_are_in_range(rows: [Row], at: Int) {
@@ -69,7 +69,7 @@ pub proof fn oldest_goes_first(rows: [Row], older: Int, newer: Int) {
   claim costing.stock_value(rows, older) == 0
     or costing.stock_value(rows, newer) == rows[newer].cents
 
-  costing.in_turn(rows, older, newer)
+  costing.units_dont_overlap(rows, older, newer)
 }
 
 // The laws that hold of any books that the ledger has nothing against.
@@ -87,7 +87,7 @@ pub proof fn laws_hold(rows: [Row]) {
     ledger.stays_in_bounds(rows, rows[at].product, turn)
   }
 
-  claim every product: Int, date: Int { ledger.changes(rows, product, date).sum() >= 0 } by {
+  claim every product: Int, date: Int { ledger.units_added(rows, product, date).sum() >= 0 } by {
     ledger.never_below_zero(rows, product, date)
   }
 

@@ -7,7 +7,7 @@ pub spec fn are_valid(rows: [Row]) -> Bool {
 }
 
 // No two rows have the same unit.
-pub proof fn in_turn(rows: [Row], a: Int, b: Int) {
+pub proof fn units_dont_overlap(rows: [Row], a: Int, b: Int) {
   require are_valid(rows), is_ahead(rows, a, b)
   claim ahead(rows, a).sum() + rows[a].quantity <= ahead(rows, b).sum()
 

@@ -41,7 +41,7 @@ pub fn match_movements(rows: [Movement]) -> List<Line> fails Problem {
     if row.kind is :customer_return { returned_sales.add(row.original) }
   }
 
-  order = in_turn(rows)
+  order = sorted_turns(rows)
   var start = 0
   while start < order.size {
     invariant 0 <= start <= order.size and lines.size == rows.size
@@ -95,7 +95,7 @@ fn Turn.new(rows: [Movement], at: Size) -> Turn {
 }
 
 // Returns the rows' turns, by product, and then in the order that they count.
-fn in_turn(rows: [Movement]) -> List<Turn> {
+fn sorted_turns(rows: [Movement]) -> List<Turn> {
   proved require are_linked(rows)
   claim are_in_order(rows, result)
   claim every at in 0..rows.size {
@@ -189,7 +189,7 @@ fn match_product(
     proof ledger.next_is_done(exact(rows), product, number)
     proof ledger.next_unreturned(exact(rows), product, number)
     if turn.place == purchase_place {
-      proof purchase_agrees(stock, rows, at)
+      proof purchase_changes_no_pile(stock, rows, at)
       proof others_are_kept(rows, at)
       continue
     }

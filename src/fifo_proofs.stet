@@ -149,7 +149,7 @@ proof fn rise_agrees(before: Pile, after: Pile, rows: [Movement], at: Int) {
 }
 
 // A purchase's turn changes no pile, since the stock has had it from the start.
-proof fn purchase_agrees(stock: Pile, rows: [Movement], at: Int) {
+proof fn purchase_changes_no_pile(stock: Pile, rows: [Movement], at: Int) {
   require are_linked(rows), 0 <= at < rows.size, rows[at].kind is :purchase
 
   spec product = rows[at].product

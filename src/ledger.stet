@@ -108,11 +108,12 @@ pub spec fn less(held: [Int], gone: [Int]) -> [Int] {
   range_list(0, held.size).map(at => held[at] - (gone.get(at) else 0))
 }
 
-// A stock without what a supplier return takes from its own purchase, and the units still to take.
+// How many units a supplier return takes from its own purchase.
 pub spec fn own_units(held: [Int], row: Row) -> Int {
   min(row.quantity, held.get(row.original) else 0)
 }
 
+// A stock without the units that a supplier return takes from its own purchase.
 pub spec fn without_own(held: [Int], row: Row) -> [Int] {
   range_list(0, held.size)
     .map(at => held[at] - if at == row.original { own_units(held, row) } else { 0 })

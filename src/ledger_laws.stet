@@ -98,14 +98,14 @@ proof fn moves_its_quantity(rows: [Row], at: Int) {
 }
 
 // For each row of a product up to a date, the units that it adds to the stock.
-pub spec fn changes(rows: [Row], product: Int, date: Int) -> [Int] {
+pub spec fn units_added(rows: [Row], product: Int, date: Int) -> [Int] {
   rows.map(row => if row.product == product and row.date <= date { signed(row) } else { 0 })
 }
 
-proof fn changes_so_far(rows: [Row], product: Int, date: Int, turn: Int) {
+proof fn units_added_so_far(rows: [Row], product: Int, date: Int, turn: Int) {
   require are_good(rows), turn >= 0
 
-  spec total = total_before(rows, product, turn, changes(rows, product, date))
+  spec total = total_before(rows, product, turn, units_added(rows, product, date))
   claim total >= 0
   claim if every at, row in rows { not is_done(rows, product, turn, at) or row.date <= date } {
     total == stock(rows, product, turn).sum()
@@ -115,8 +115,8 @@ proof fn changes_so_far(rows: [Row], product: Int, date: Int, turn: Int) {
 
   if turn == 0 { return }
 
-  changes_so_far(rows, product, date, turn - 1)
-  next_total(rows, product, turn - 1, changes(rows, product, date))
+  units_added_so_far(rows, product, date, turn - 1)
+  next_total(rows, product, turn - 1, units_added(rows, product, date))
   at = row_in_turn(rows, product, turn - 1)
   if at >= 0 {
     moves_its_quantity(rows, at)
@@ -131,11 +131,11 @@ proof fn changes_so_far(rows: [Row], product: Int, date: Int, turn: Int) {
 // No day ends below zero.
 pub proof fn never_below_zero(rows: [Row], product: Int, date: Int) {
   require are_good(rows)
-  claim changes(rows, product, date).sum() >= 0
+  claim units_added(rows, product, date).sum() >= 0
 
   all_have_turns(rows)
-  changes_so_far(rows, product, date, rows.size)
-  whole_total(rows, product, rows.size, changes(rows, product, date))
+  units_added_so_far(rows, product, date, rows.size)
+  whole_total(rows, product, rows.size, units_added(rows, product, date))
 }
 
 // The units that a sale or a return moves are worth no less than the cheapest that had been bought

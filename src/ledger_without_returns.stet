@@ -205,7 +205,7 @@ pub proof fn purchase_agrees(rows: [Row], purchase: Int) {
 pub proof fn first_short_agrees(rows: [Row], sale: Int) {
   require are_checked(rows), has_no_returns(rows), is_short(rows, sale), is_good_before(rows, sale)
   claim costing.is_first_unfilled(rows, sale)
-  claim changes(rows, rows[sale].product, rows[sale].date).sum() < 0
+  claim units_added(rows, rows[sale].product, rows[sale].date).sum() < 0
 
   row = rows[sale]
   sale_agrees(rows, sale)
@@ -217,9 +217,9 @@ pub proof fn first_short_agrees(rows: [Row], sale: Int) {
     sale_agrees(rows, other)
   }
 
-  changed = changes(rows, row.product, row.date)
+  added = units_added(rows, row.product, row.date)
   sold = costing.ahead(rows, sale).with_item_at(sale, row.quantity)
-  both = range_list(0, rows.size).map(at => changed[at] + sold[at])
-  sums.two_sums_add_up(changed, sold, both)
+  both = range_list(0, rows.size).map(at => added[at] + sold[at])
+  sums.two_sums_add_up(added, sold, both)
   sums.smaller_terms(both, costing.bought(rows, row.product, row.date))
 }

@@ -84,9 +84,12 @@ pub spec fn Movements.cents_of(self, column: [Money], product: Int, kind: Kind) 
 }
 
 // The units of a product that came in up to the end of a day, less those that went out.
-pub spec fn Movements.held(self, product: Int, date: Date) -> Int { @changes(product, date).sum() }
+pub spec fn Movements.held(self, product: Int, date: Date) -> Int {
+  @units_added(product, date).sum()
+}
 
-pub spec fn Movements.changes(self, product: Int, date: Date) -> [Int] {
+// For each row of a product up to a date, the units that it adds to the stock.
+pub spec fn Movements.units_added(self, product: Int, date: Date) -> [Int] {
   if not @has_size(@dates.size) { return [] }
 
   range_list(0, @dates.size).map(row => {

@@ -1,12 +1,12 @@
 // Lemmas about the sums of columns.
 
-pub proof fn sums_add_up(a: [Int], b: [Int], c: [Int], all: [Int]) {
+pub proof fn three_sums_add_up(a: [Int], b: [Int], c: [Int], all: [Int]) {
   require a.size == all.size, b.size == all.size, c.size == all.size
   require every at in 0..all.size { a[at] + b[at] + c[at] == all[at] }
   claim a.sum() + b.sum() + c.sum() == all.sum()
   decreases all.size
 
-  if all.size > 0 { sums_add_up(a[1..], b[1..], c[1..], all[1..]) }
+  if all.size > 0 { three_sums_add_up(a[1..], b[1..], c[1..], all[1..]) }
 }
 
 pub proof fn two_sums_add_up(a: [Int], b: [Int], all: [Int]) {
