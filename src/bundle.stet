@@ -2,18 +2,19 @@
 
 part bundle_rules
 
+import ./bounds { age_limit, ages_per_date, most_rows }
 import ./calendar { Date }
 import ./movements { Amount, Movement, Quantity }
 import ./rounding { nearest }
 import ./sums
 
 // Orders purchases by date, and then by row. The lower number is the older.
-pub type Age = i128 where -(1 << 121) < it < 1 << 121
+pub type Age = i128 where -age_limit < it < age_limit
 
-pub fn age_of(date: Date, row: Size) -> Age { i128(date) * (1 << 57) + row }
+pub fn age_of(date: Date, row: Size) -> Age { i128(date) * ages_per_date + row }
 
 // An age that's past those of all the rows up to a date.
-pub fn end_of(date: Date) -> Age { (i128(date) + 1) * (1 << 57) }
+pub fn end_of(date: Date) -> Age { (i128(date) + 1) * ages_per_date }
 
 pub type Bundle = lot(Lot) | pair(Pair)
 

@@ -4,7 +4,7 @@ part of bundle
 
 // The age of a row.
 pub spec fn age_at(rows: [Movement], at: Int) -> Int {
-  (rows.get(at)?.date else 0) * (1 << 57) + at
+  (rows.get(at)?.date else 0) * ages_per_date + at
 }
 
 // The part of a row's amount that some of its units stand for, to the nearest cent.
@@ -61,7 +61,7 @@ pub spec fn Bundle.cent_column(self, rows: [Movement]) -> [Int] {
 
 // A bundle's totals are those of what it has from each row.
 pub proof fn adds_up(bundle: Bundle, rows: [Movement], age: Int) {
-  require bundle.is_from(rows), rows.size <= 1 << 56
+  require bundle.is_from(rows), rows.size <= most_rows
   claim every at, row in rows { 0 <= bundle.units_of(rows, at) <= row.quantity }
   claim bundle.unit_column(rows, age).sum() == bundle.before(age)
   claim bundle.cent_column(rows).sum() == bundle.cents()

@@ -3,6 +3,7 @@
 
 part fifo_rules, fifo_proofs
 
+import ./bounds { age_limit }
 import ./bundle { age_at, end_of, worth }
 import ./calendar { Date }
 import ./ledger

@@ -200,8 +200,8 @@ proof fn customer_agrees(
   ledger.fits_back(exact(rows), product, turn, sale)
   ledger.stays_in_bounds(exact(rows), product, ledger.turn_of(exact(rows), sale))
   ledger.oldest_of_oldest(exact(rows), product, offered, taken.units, keeps)
-  totals_are_right(taken, 1 << 121)
-  prove taken.unit_column(1 << 121) == had
+  totals_are_right(taken, age_limit)
+  prove taken.unit_column(age_limit) == had
   oldest_agrees(taken, rows, product, rows.size, had, keeps)
 }
 

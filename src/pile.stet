@@ -6,6 +6,7 @@
 
 part pile_rules
 
+import ./bounds { age_limit, empty_edge, int_limit, most_rows, total_limit }
 import ./bundle { Age, Bundle, Lot, Pair, adds_up, age_at, age_of, worth }
 import ./movements { Movement }
 import ./sums
@@ -21,7 +22,7 @@ pub type Pile {
   pub readonly cents: i128,
   pub readonly rows: ProofOnly<List<Movement>>,
 }
-  claim @rows.size <= 1 << 56 and every one in @bundles { one.is_from(@rows) }
+  claim @rows.size <= most_rows and every one in @bundles { one.is_from(@rows) }
   claim are_stacked(@bundles, @top)
   claim @units == @bundles.sum(one => one.units())
   claim @cents == @bundles.sum(one => one.cents())
@@ -49,7 +50,7 @@ pub fn Pile.add_purchase(edit self, rows: [Movement], purchase: Size) {
 
 // Takes a stock's oldest units, until it has `most` or has reached the age `until`.
 pub fn Pile.take_oldest(edit self, rows: [Movement], most: i128, until: i128) -> Pile {
-  proved require @is_of(rows, :oldest), most >= 0, -(1 << 121) <= until <= 1 << 121
+  proved require @is_of(rows, :oldest), most >= 0, -age_limit <= until <= age_limit
   claim @is_of(rows, :oldest) and result.is_of(rows, :newest)
   claim result.units == min(most, (old self).before(until)) and @units == old @units - result.units
   claim every age: i128 {

@@ -23,17 +23,17 @@ pub spec fn Pile.is_of(self, rows: [Movement], top: End) -> Bool {
 pub spec fn Pile.edge(self) -> Int {
   opaque
 
-  claim @units > 0 or result == if @top is :oldest { 1 << 122 } else { -(1 << 122) }
-  claim @units == 0 or -(1 << 121) < result < 1 << 121
+  claim @units > 0 or result == if @top is :oldest { empty_edge } else { -empty_edge }
+  claim @units == 0 or -age_limit < result < age_limit
 
   edge_of(@bundles, @top)
 }
 
 spec fn edge_of(bundles: [Bundle], top: End) -> Int {
   if top is :oldest {
-    bundles.last()?.first() else (1 << 122)
+    bundles.last()?.first() else empty_edge
   } else {
-    bundles.last()?.last() else -(1 << 122)
+    bundles.last()?.last() else -empty_edge
   }
 }
 
@@ -117,20 +117,20 @@ pub proof fn totals_are_right(pile: Pile, age: Int) {
 
 // So they can't overflow.
 pub proof fn is_bounded(pile: Pile) {
-  claim 0 <= pile.units <= 1 << 119 and 0 <= pile.cents <= 1 << 119
+  claim 0 <= pile.units <= total_limit and 0 <= pile.cents <= total_limit
 
-  totals_are_right(pile, 1 << 121)
-  sum_bounds(pile.unit_column(1 << 121), units => units, 0, 1 << 63)
-  sum_bounds(pile.cent_column(), cents => cents, 0, 1 << 63)
+  totals_are_right(pile, age_limit)
+  sum_bounds(pile.unit_column(age_limit), units => units, 0, int_limit)
+  sum_bounds(pile.cent_column(), cents => cents, 0, int_limit)
 }
 
 proof fn bundle_is_bounded(bundle: Bundle, rows: [Movement]) {
-  require bundle.is_from(rows), rows.size <= 1 << 56
-  claim 0 < bundle.units() <= 1 << 119 and 0 <= bundle.cents() <= 1 << 119
+  require bundle.is_from(rows), rows.size <= most_rows
+  claim 0 < bundle.units() <= total_limit and 0 <= bundle.cents() <= total_limit
 
-  adds_up(bundle, rows, 1 << 121)
-  sum_bounds(bundle.unit_column(rows, 1 << 121), units => units, 0, 1 << 63)
-  sum_bounds(bundle.cent_column(rows), cents => cents, 0, 1 << 63)
+  adds_up(bundle, rows, age_limit)
+  sum_bounds(bundle.unit_column(rows, age_limit), units => units, 0, int_limit)
+  sum_bounds(bundle.cent_column(rows), cents => cents, 0, int_limit)
 }
 
 // A pile with nothing from the rows that are older than an age has nothing before it.
