@@ -5,6 +5,9 @@ import time
 // A date as the number YYYYMMDD, such as 20240315. Only `is_date` says that there is such a day.
 pub type Date = Int
 
+// A date that has passed `is_date`, and so needs only half the room.
+pub type CheckedDate = i32
+
 // A month as the number YYYYMM, such as 202403. Only `is_month` says that there is such a month.
 pub type Month = Int
 

@@ -5,7 +5,7 @@ part fifo_rules, fifo_proofs
 
 import ./bounds { age_limit }
 import ./bundle { age_at, end_of, worth }
-import ./calendar { Date }
+import ./calendar { CheckedDate }
 import ./ledger
 import ./movements { Money, Movement, are_linked, is_return, reversed_by }
 import ./pile { Pile, is_bounded, nothing_before, totals_are_right }
@@ -84,18 +84,46 @@ fn unmatched_line(row: Movement) -> Line {
   Line { returnable: row.quantity, cost, stock_value: 0 }
 }
 
+// A date has no time of day, so one day's rows count in these steps, in this order.
+type Step = purchases | returns_of_earlier_sales | sales_with_their_returns | supplier_returns
+
 // A row's number, with a copy of what's needed to sort it or skip it. The rows are in any order, so
-// each look at one is likely to miss the processor's cache.
-data Turn { at: Size, product: Int, date: Date, place: Int }
+// each look at one is likely to miss the processor's cache. This fits in 32 bytes, and at 40 a call
+// takes about a tenth longer.
+data Turn {
+  at: Size,
+  product: Int,
+  date: CheckedDate,
+  step: Step,
+  // Among a day's sales, these put each one's own returns straight after it.
+  sale: Size = 0,
+  follows_sale: Bool = false,
+}
 
 fn Turn.new(rows: [Movement], at: Size) -> Turn {
   proved require at < rows.size, are_linked(rows)
 
   row = rows[at]
-  Turn { at, product: row.product, date: row.date, place: place_in_day(rows, at) }
+  turn = Turn { at, product: row.product, date: row.date, step: step_of(rows, at) }
+  if turn.step is not :sales_with_their_returns { return turn }
+  if row.kind is :sale { return Turn { ..turn, sale: at } }
+  Turn { ..turn, sale: row.original, follows_sale: true }
 }
 
-// Returns the rows' turns, by product, and then in the order that they count.
+fn step_of(rows: [Movement], at: Size) -> Step {
+  proved require at < rows.size, are_linked(rows)
+
+  row = rows[at]
+  match row.kind {
+    :purchase => :purchases
+    :customer_return if rows[row.original].date < row.date => :returns_of_earlier_sales
+    :sale | :customer_return => :sales_with_their_returns
+    :supplier_return => :supplier_returns
+  }
+}
+
+// Returns the rows' turns, by product, and then in the order that they count. The sort is stable,
+// so those that tie go by row.
 fn sorted_turns(rows: [Movement]) -> List<Turn> {
   proved require are_linked(rows)
   claim are_in_order(rows, result)
@@ -104,24 +132,8 @@ fn sorted_turns(rows: [Movement]) -> List<Turn> {
   }
 
   var turns = List.filled_by(rows.size, at => Turn(rows, at))
-  turns.sort_by(turn => (turn.product, turn.date, turn.place))
+  turns.sort_by(turn => (turn.product, turn.date, Int(turn.step), turn.sale, turn.follows_sale))
   turns
-}
-
-const purchase_place = -2
-
-// A date has no time of day, so this orders one day's rows. Those that tie go by row.
-fn place_in_day(rows: [Movement], at: Size) -> Int {
-  proved require at < rows.size, are_linked(rows)
-
-  row = rows[at]
-  match row.kind {
-    :purchase => purchase_place
-    :customer_return if rows[row.original].date < row.date => -1
-    :sale => 2 * at
-    :customer_return => 2 * row.original + 1
-    :supplier_return => 2 * rows.size
-  }
 }
 
 // Fills the lines of one product, which has these turns.
@@ -189,7 +201,7 @@ fn match_product(
     proof ledger.has_its_turn(exact(rows), at)
     proof ledger.next_is_done(exact(rows), product, number)
     proof ledger.next_unreturned(exact(rows), product, number)
-    if turn.place == purchase_place {
+    if turn.step is :purchases {
       proof purchase_changes_no_pile(stock, rows, at)
       proof others_are_kept(rows, at)
       continue
@@ -243,7 +255,7 @@ fn all_purchases(rows: [Movement], product: Int, turns: [Turn]) -> Pile {
       stock.units_of(at) == pending(exact(rows), product, number, at)
     }
 
-    if turn.place == purchase_place {
+    if turn.step is :purchases {
       prove every at in 0..rows.size {
         age_at(rows, at) > age_at(rows, turn.at) or stock.units_of(at) == 0
       } by {

@@ -1,10 +1,10 @@
 import ./movements { Amount, Quantity }
 
-fn buy(day: Int, quantity: Quantity, amount: Amount, product: Int = 1) -> Movement {
+fn buy(day: i32, quantity: Quantity, amount: Amount, product: Int = 1) -> Movement {
   Movement { product, date: 2024_01_00 + day, kind: :purchase, quantity, amount }
 }
 
-fn sell(day: Int, quantity: Quantity, product: Int = 1) -> Movement {
+fn sell(day: i32, quantity: Quantity, product: Int = 1) -> Movement {
   Movement { product, date: 2024_01_00 + day, kind: :sale, quantity, amount: 0 }
 }
 

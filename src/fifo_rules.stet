@@ -34,7 +34,7 @@ pub spec fn culprit(rows: [Row], problem: Problem) -> Int {
 spec fn Turn.is_from(self, rows: [Movement]) -> Bool {
   rows.get(@at) is some(row)
     and @product == row.product
-    and (@place == purchase_place) == (row.kind is :purchase)
+    and (@step is :purchases) == (row.kind is :purchase)
 }
 
 // Whether each turn is a row's, and they go by product and then in the order that they count.

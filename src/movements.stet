@@ -2,7 +2,9 @@
 
 part movements_rules
 
-import ./calendar { Date, Month, is_date, is_month, is_real_date, is_real_month, month_of }
+import ./calendar {
+  CheckedDate, Date, Month, is_date, is_month, is_real_date, is_real_month, month_of,
+}
 import ./problem { Problem }
 
 pub type Money = Decimal(2)
@@ -28,7 +30,7 @@ pub data Movements {
 // One row that has been checked.
 pub data Movement {
   product: Int,
-  date: Date,
+  date: CheckedDate,
   kind: Kind,
   quantity: Int,
   amount: Amount,
@@ -84,7 +86,7 @@ pub fn Movements.rows(self, closing: Month) -> List<Movement> fails Problem {
     quantity = @quantities[row]
     if quantity < least_quantity(kind) { fail :bad_quantity(row) }
     amount = Amount.of(@amounts[row]) else fail :negative_amount(row)
-    rows.push(Movement { product: @products[row], date, kind, quantity, amount })
+    rows.push(Movement { product: @products[row], date: CheckedDate(date), kind, quantity, amount })
   }
 
   // This comes second, so that a return isn't blamed for a bad date in its original.
