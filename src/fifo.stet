@@ -15,8 +15,6 @@ import ./valuation { Row }
 
 // What matching has made of one row.
 pub data Line {
-  // The units that haven't been returned against this row.
-  returnable: Int,
   // What a purchase cost, or what the goods in a sale cost. For a return, it's minus their value.
   cost: Money,
   // The value of what's left of a purchase. It's 0 for other rows.
@@ -37,6 +35,9 @@ pub fn match_movements(rows: [Movement]) -> List<Line> fails Problem {
   claim terminates
 
   var lines = rows.map(row => unmatched_line(row))
+
+  // The units that haven't been returned against each row.
+  var returnable = rows.map(row => row.quantity)
   var returned_sales = Set<Size>()
   for row in rows {
     if row.kind is :customer_return { returned_sales.add(row.original) }
@@ -45,13 +46,13 @@ pub fn match_movements(rows: [Movement]) -> List<Line> fails Problem {
   order = sorted_turns(rows)
   var start = 0
   while start < order.size {
-    invariant 0 <= start <= order.size and lines.size == rows.size
+    invariant 0 <= start <= order.size and lines.size == rows.size and returnable.size == rows.size
     invariant start == 0 or start == order.size or order[start - 1].product < order[start].product
     invariant every at, row in rows {
       if start == order.size or row.product < order[start].product {
         is_final(exact(rows), at, lines[at])
       } else {
-        lines[at] == unmatched_line(row)
+        lines[at] == unmatched_line(row) and returnable[at] == row.quantity
       }
     }
 
@@ -72,7 +73,7 @@ pub fn match_movements(rows: [Movement]) -> List<Line> fails Problem {
       position_is_turn(rows, turns, product, number)
     }
 
-    match_product(rows, product, turns, returned_sales, edit lines)
+    match_product(rows, product, turns, returned_sales, edit returnable, edit lines)
     start = end
   }
 
@@ -81,7 +82,7 @@ pub fn match_movements(rows: [Movement]) -> List<Line> fails Problem {
 
 fn unmatched_line(row: Movement) -> Line {
   cost: Money = if row.kind is :purchase { row.amount } else { 0 }
-  Line { returnable: row.quantity, cost, stock_value: 0 }
+  Line { cost, stock_value: 0 }
 }
 
 // A date has no time of day, so one day's rows count in these steps, in this order.
@@ -142,14 +143,15 @@ fn match_product(
   product: Int,
   turns: [Turn],
   returned_sales: Set<Size>,
+  edit returnable: [Int],
   edit lines: [Line],
 ) fails Problem {
   proved require are_linked(rows),
     are_turns_of(rows, turns, product),
     has_returned_sales(rows, returned_sales)
-  proved require lines.size == rows.size, turns.size <= rows.size
+  proved require lines.size == rows.size, returnable.size == rows.size, turns.size <= rows.size
   proved require every at, row in rows {
-    row.product != product or lines[at] == unmatched_line(row)
+    row.product != product or (lines[at] == unmatched_line(row) and returnable[at] == row.quantity)
   }
 
   claim if succeeds {
@@ -157,7 +159,7 @@ fn match_product(
       if row.product == product {
         is_final(exact(rows), at, lines[at])
       } else {
-        lines[at] == (old lines)[at]
+        lines[at] == (old lines)[at] and returnable[at] == (old returnable)[at]
       }
     }
   }
@@ -182,10 +184,10 @@ fn match_product(
     invariant are_kept_at(sold, returned_sales, rows, product, number)
     invariant every other, row in rows {
       if row.product == product {
-        lines[other].returnable == ledger.unreturned(exact(rows), other, number)
+        returnable[other] == ledger.unreturned(exact(rows), other, number)
           and lines[other].stock_value == 0
       } else {
-        lines[other] == (old lines)[other]
+        lines[other] == (old lines)[other] and returnable[other] == (old returnable)[other]
       }
     }
 
@@ -215,8 +217,8 @@ fn match_product(
 
     row = rows[at]
     if reversed_by(row.kind) is not none {
-      if row.quantity > lines[row.original].returnable { fail :too_many_returned(at) }
-      lines[row.original].returnable -= row.quantity
+      if row.quantity > returnable[row.original] { fail :too_many_returned(at) }
+      returnable[row.original] -= row.quantity
     }
 
     (units, cents) = (stock.units, stock.cents)
