@@ -4,7 +4,7 @@
 // before it has to list too. The two levels for that month give the ratio between their bases.
 // The link has to come after that series' own first month, unless it lists no other.
 
-part price_index_rules
+part price_index_rules, price_index_storage, price_index_proofs
 
 import big { Integer }
 import ./calendar {
