@@ -35,26 +35,37 @@ pub type Ratio { pub readonly numerator: Integer, pub readonly denominator: Inte
 
 type Level = Int where it > 0
 
+// What a series gives for each month, which has to be above `too_low`.
+table Kind | too_low: Int {
+  levels   | 0
+  changes  | -whole
+}
+
+// A series that has been checked, and is still on its own base.
+type Figures {
+  series: ProofOnly<Series>,
+  kind: Kind,
+  by_month: Map<Month, Int>,
+  start: Month,
+  start_level: Level,
+}
+  claim @series.is_good() and has_figures_of(@by_month, @series)
+  claim (@kind is :changes) == @series.has_changes()
+  claim @start == @series.start() and @start_level == @series.numerator(@start)
+
+// A series that has been put on the first series' base.
+type Segment = levels(Levels) | changes(Changes)
+
+type Levels { figures: Figures, to_first_base: Ratio }
+  claim @figures.kind is :levels
+
+// `decades` has the level at the start, and at every decade after it. Keeping every month's could
+// take gigabytes, and compounding each from the start would be slow.
+type Changes { figures: Figures, decades: List<Ratio> }
+  claim @figures.kind is :changes and @figures.series.has_decades(@decades)
+
 // Adding this to a month gives the same month ten years later.
 const decade = 10_00
-
-// The level or the change that a good series gives for each month.
-type Figures { series: ProofOnly<Series>, by_month: Map<Month, Int> }
-  claim @series.is_good() and has_figures_of(@by_month, @series)
-
-// A series that has been checked.
-type Segment {
-  start: Month,
-  has_changes: Bool,
-  figures: Figures,
-  // This converts its levels to the first series' base. A series of changes starts at a level of 1.
-  to_first_base: Ratio,
-  // For changes, the converted level at the start and at every decade after it. Keeping every
-  // month's could take gigabytes, and compounding each from the start would be slow.
-  decades: List<Ratio>,
-}
-  claim @start == @figures.series.start() and @has_changes == @figures.series.has_changes()
-  claim if @has_changes { @figures.series.has_decades(@to_first_base, @decades) }
 
 pub type PriceIndex { pub readonly series: [Series], segments: List<Segment> }
   claim @segments.size == @series.size and are_good(@series)
@@ -75,20 +86,9 @@ pub fn splice(series: [Series]) -> PriceIndex fails Problem {
     invariant every at, segment in segments { segment.is_from(series, at) }
     invariant every done in 0..number { is_good(series, done) }
 
-    has_changes = not one.changes.is_empty()
-    if has_changes and not one.levels.is_empty() { fail :bad_series(number) }
-    if one.months.size != max(one.levels.size, one.changes.size) { fail :bad_series(number) }
-    earliest = one.months.min() else fail :bad_series(number)
-    figures = figures_of(one, number)
-    start = if has_changes { month_before(earliest) } else { earliest }
+    figures = one.checked(number)
     to_first_base = if segments.last() is some(previous) {
-      link = Link { series: number, month: start }
-      if start == previous.start and series[number - 1].months.any(month => month != start) {
-        fail :same_start(link)
-      }
-
-      old_level = previous.level(start) else fail :no_link(link)
-      if has_changes { old_level } else { old_level.scaled(1, figures.by_month[start]) }
+      previous.link(figures, number)
     } else {
       Ratio { numerator: Integer.from_int(1), denominator: Integer.from_int(1) }
     }
@@ -96,100 +96,175 @@ pub fn splice(series: [Series]) -> PriceIndex fails Problem {
     // This step keeps the proof of the loop's invariant steady.
     prove to_first_base.is_exactly(older_links(series, number), newer_links(series, number))
 
-    decades = if has_changes { figures.by_decade(to_first_base, start) } else { [] }
-    segments.push(Segment { start, has_changes, figures, to_first_base, decades })
+    segments.push(Segment(figures, to_first_base))
   }
 
   PriceIndex { series, segments }
 }
 
-fn figures_of(series: Series, number: Size) -> Figures fails Problem {
-  proved require series.is_well_formed()
-  claim if succeeds { identical(result.series, series) }
+// Returns a series' figures, or fails if something is wrong with the series by itself.
+fn Series.checked(self, number: Size) -> Figures fails Problem {
+  claim if succeeds { identical(result.series, self) }
   claim if fails problem {
-    problem is :bad_index_month(entry) | :bad_index_level(entry) | :conflicting_levels(entry)
-      and entry.series == number
-      and series.has_bad_entry(entry, problem)
+    match problem {
+      :bad_series(named) => named == number and not @is_well_formed()
+      :bad_index_month(entry) | :bad_index_level(entry) | :conflicting_levels(entry) =>
+        entry.series == number and @has_bad_entry(entry, problem)
+      else => false
+    }
   }
 
-  is_change = not series.changes.is_empty()
-  given = if is_change { series.changes } else { series.levels }
-  too_low = if is_change { -whole } else { 0 }
-  var figures = Map<Month, Int>()
-  for position, month in series.months {
-    invariant every at in 0..position { figures.get(series.months[at]) == given[at] }
+  (kind, given) = match (@levels.is_empty(), @changes.is_empty()) {
+    (false, true) => (Kind.levels, @levels)
+    (true, false) => (Kind.changes, @changes)
+    else => fail :bad_series(number)
+  }
+
+  if @months.size != given.size { fail :bad_series(number) }
+
+  var by_month = Map<Month, Int>()
+  for position, month in @months {
+    invariant every at in 0..position { by_month.get(@months[at]) == given[at] }
     invariant every known: Int {
-      if figures.has(known) { series.months[..position].has(known) }
+      if by_month.has(known) { @months[..position].has(known) }
     }
 
-    entry = Entry { series: number, position, is_change }
+    entry = Entry { series: number, position, is_change: kind is :changes }
     if not is_month(month) { fail :bad_index_month(entry) }
     figure = given[position]
-    if figure <= too_low { fail :bad_index_level(entry) }
-    if figures.get_or_insert(month, figure) != figure { fail :conflicting_levels(entry) }
+    if figure <= kind.too_low { fail :bad_index_level(entry) }
+    if by_month.get_or_insert(month, figure) != figure { fail :conflicting_levels(entry) }
   }
 
-  Figures { series: proof_only(series), by_month: figures }
-}
-
-// Returns the level of month `start`, and of each decade after it that the changes reach.
-fn Figures.by_decade(self, first: Ratio, start: Month) -> List<Ratio> {
-  proved require @series.has_changes() and start == @series.start()
-  claim @series.has_decades(first, result)
-
-  last = @by_month.keys().max() else start
-  var decades: List<Ratio> = [first]
-  for done in 0..(last - start) / decade {
-    invariant decades.size == done + 1
-    invariant every at, level in decades {
-      @series.carries(first, start, start + at * decade, level)
-    }
-
-    from = start + done * decade
-    proof carries_on(@series, start, from, from + decade)
-    decades.push(@carried(decades[done], from, from + decade))
+  earliest = @months.min() else panic("there's a month for each figure")
+  (start, start_level) = match kind {
+    :levels => (earliest, by_month[earliest])
+    :changes => (month_before(earliest), 1)
   }
 
-  decades
+  Figures { series: proof_only(self), kind, by_month, start, start_level }
 }
 
-// Carries the level of month `from` through the changes up to month `to`.
-fn Figures.carried(self, take level: Ratio, from: Month, to: Month) -> Ratio {
-  proved require @series.has_changes() and from <= to
-  claim @series.carries(old level, from, to, result)
-
-  for before in from..to {
-    invariant @series.carries(old level, from, before, level)
-
-    if @by_month.get(before + 1) is some(change) { level = level.changed_by(change) }
+// Links series `number` to this segment, which is the one before it. Returns the ratio that
+// converts its levels to the first series' base.
+fn Segment.link(self, next: Figures, number: Size) -> Ratio fails Problem {
+  spec series = @figures().series
+  claim if succeeds {
+    series.lists(next.start)
+      and not series.is_lost_at(next.start)
+      and result.is_exactly(
+        @base().numerator.value() * series.numerator(next.start),
+        @base().denominator.value() * series.denominator(next.start) * next.start_level,
+      )
   }
 
-  level
+  claim if fails problem {
+    spec link = Link { series: number, month: next.start }
+    (problem == :same_start(link) and series.is_lost_at(next.start))
+      or (problem == :no_link(link) and not series.lists(next.start))
+  }
+
+  link = Link { series: number, month: next.start }
+  own = @figures()
+  if next.start == own.start and own.by_month.any((month, _) => month != own.start) {
+    fail :same_start(link)
+  }
+
+  level = @level(next.start) else fail :no_link(link)
+  level.scaled(1, next.start_level)
 }
 
-fn Segment.has(self, month: Month) -> Bool { month == @start or @figures.by_month.has(month) }
+fn Segment.new(take figures: Figures, take to_first_base: Ratio) -> Segment {
+  claim identical(result.figures(), old figures) and identical(result.base(), old to_first_base)
+
+  match figures.kind {
+    :levels => :levels(Levels { figures, to_first_base })
+    // Its own base has a level of 1 at its start, so there the ratio is the level.
+    :changes => :changes(Changes(figures, to_first_base))
+  }
+}
+
+fn Segment.figures(self) -> read Figures {
+  match self {
+    :levels(levels) => levels.figures
+    :changes(changes) => changes.figures
+  }
+}
 
 // Returns a month's level on the first series' base, if this series lists it.
 fn Segment.level(self, month: Month) -> Ratio? {
-  spec series = @figures.series
+  spec series = @figures().series
   claim (result is not none) == series.lists(month)
   claim if result is some(level) {
     level.is_exactly(
-      @to_first_base.numerator.value() * series.numerator(month),
-      @to_first_base.denominator.value() * series.denominator(month),
+      @base().numerator.value() * series.numerator(month),
+      @base().denominator.value() * series.denominator(month),
     )
   }
 
-  if not @has_changes {
-    return @to_first_base.scaled(try @figures.by_month.get(month), 1)
+  match self {
+    :levels(levels) => levels.level(month)
+    :changes(changes) => changes.level(month)
+  }
+}
+
+fn Levels.level(self, month: Month) -> Ratio? {
+  @to_first_base.scaled(try @figures.by_month.get(month), 1)
+}
+
+fn Changes.new(take figures: Figures, take first_level: Ratio) -> Changes {
+  proved require figures.kind is :changes
+  claim identical(result.figures, old figures) and identical(result.decades[0], old first_level)
+
+  start = figures.start
+  last = figures.by_month.keys().max() else start
+  var decades: List<Ratio> = [first_level]
+  for done in 0..(last - start) / decade {
+    invariant decades.size == done + 1 and identical(decades[0], old first_level)
+    invariant every at, level in decades {
+      figures.series.carries(decades[0], start, start + at * decade, level)
+    }
+
+    from = start + done * decade
+    proof carries_on(figures.series, start, from, from + decade)
+    decades.push(figures.carried(decades[done], from, from + decade))
+  }
+
+  Changes { figures, decades }
+}
+
+fn Changes.has(self, month: Month) -> Bool {
+  month == @figures.start or @figures.by_month.has(month)
+}
+
+fn Changes.level(self, month: Month) -> Ratio? {
+  claim (result is not none) == @figures.series.lists(month)
+  claim if result is some(level) {
+    @figures.series.carries(@decades[0], @figures.start, month, level)
   }
 
   if not @has(month) { return none }
 
-  done = (month - @start) / decade
-  from = @start + done * decade
-  proof carries_on(series, @start, from, month)
+  done = (month - @figures.start) / decade
+  from = @figures.start + done * decade
+  proof carries_on(@figures.series, @figures.start, from, month)
   @figures.carried(@decades[done], from, month)
+}
+
+// Carries the level of month `from` through the changes up to month `to`.
+fn Figures.carried(self, take level: Ratio, from: Month, to: Month) -> Ratio {
+  proved require @kind is :changes and from <= to
+  claim @series.carries(old level, from, to, result)
+
+  // This counts through YYYYMM numbers, as the rule does. Most of them, such as 202413, aren't
+  // months, and so have no change.
+  for number in from..to {
+    invariant @series.carries(old level, from, number, level)
+
+    if @by_month.get(number + 1) is some(change) { level = level.changed_by(change) }
+  }
+
+  level
 }
 
 // Returns a month's level on the first series' base. Two levels can only be compared if `first_gap`
@@ -202,7 +277,9 @@ pub fn PriceIndex.level(self, month: Month) -> Ratio fails Problem {
 
   // An older series may list a month that this one lacks. But two indexes drift apart after their
   // link, so its figure would only be a guess.
-  at = @segments.find_last_where(segment => segment.start <= month) else fail :missing_month(month)
+  at = @segments.find_last_where(segment => segment.figures().start <= month)
+    else fail :missing_month(month)
+  prove at == in_force(@series, month) and @segments[at].is_from(@series, at)
   @segments[at].level(month) else fail :missing_month(month)
 }
 
@@ -221,12 +298,15 @@ pub fn PriceIndex.first_gap(self, from: Month, to: Month) -> Month? {
       if in_force(@series, month) < at { not is_gap(@series, month) }
     }
 
-    if not segment.has_changes { continue }
-    end = if @segments.get(at + 1) is some(next) { min(next.start, to) } else { to }
-    for month in max(segment.start, from)..end {
-      invariant every done in max(segment.start, from)..month { not is_gap(@series, done) }
+    :changes(changes) = segment else continue
+    first = max(changes.figures.start, from)
+    end = if @segments.get(at + 1) is some(next) { min(next.figures().start, to) } else { to }
 
-      if is_month(month) and not segment.has(month) { return month }
+    // This counts through YYYYMM numbers, most of which aren't months, and so aren't gaps.
+    for number in first..end {
+      invariant every done in first..number { not is_gap(@series, done) }
+
+      if is_month(number) and not changes.has(number) { return number }
     }
   }
 

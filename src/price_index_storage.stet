@@ -27,14 +27,26 @@ spec fn Series.carries(self, before: Ratio, from: Int, to: Int, after: Ratio) ->
   )
 }
 
-spec fn Series.has_decades(self, first: Ratio, decades: [Ratio]) -> Bool {
+// Whether the changes take the first of these levels to each of the others, a decade at a time, and
+// end within a decade of the last.
+spec fn Series.has_decades(self, decades: [Ratio]) -> Bool {
   decades.size > 0
     and (every month in @months { month < @start() + decades.size * decade })
-    and every at, level in decades { @carries(first, @start(), @start() + at * decade, level) }
+    and every at, level in decades {
+      @carries(decades[0], @start(), @start() + at * decade, level)
+    }
+}
+
+// The ratio that converts a segment's own levels to the first series' base.
+spec fn Segment.base(self) -> Ratio {
+  match self {
+    :levels(levels) => levels.to_first_base
+    :changes(changes) => changes.decades[0]
+  }
 }
 
 spec fn Segment.is_from(self, series: [Series], number: Int) -> Bool {
   0 <= number < series.size
-    and identical(@figures.series, series[number])
-    and @to_first_base.is_exactly(older_links(series, number), newer_links(series, number))
+    and identical(@figures().series, series[number])
+    and @base().is_exactly(older_links(series, number), newer_links(series, number))
 }
