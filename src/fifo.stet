@@ -91,24 +91,14 @@ type Step = purchases | returns_of_earlier_sales | sales_with_their_returns | su
 // A row's number, with a copy of what's needed to sort it or skip it. The rows are in any order, so
 // each look at one is likely to miss the processor's cache. This fits in 32 bytes, and at 40 a call
 // takes about a tenth longer.
-data Turn {
-  at: Size,
-  product: Int,
-  date: CheckedDate,
-  step: Step,
-  // Among a day's sales, these put each one's own returns straight after it.
-  sale: Size = 0,
-  follows_sale: Bool = false,
-}
+data Turn { at: Size, product: Int, date: CheckedDate, step: Step, place: Int }
 
 fn Turn.new(rows: [Movement], at: Size) -> Turn {
   proved require at < rows.size, are_linked(rows)
 
   row = rows[at]
-  turn = Turn { at, product: row.product, date: row.date, step: step_of(rows, at) }
-  if turn.step is not :sales_with_their_returns { return turn }
-  if row.kind is :sale { return Turn { ..turn, sale: at } }
-  Turn { ..turn, sale: row.original, follows_sale: true }
+  step = step_of(rows, at)
+  Turn { at, product: row.product, date: row.date, step, place: place_in_day(rows, at, step) }
 }
 
 fn step_of(rows: [Movement], at: Size) -> Step {
@@ -123,6 +113,20 @@ fn step_of(rows: [Movement], at: Size) -> Step {
   }
 }
 
+// Orders one day's rows by a single number, because a key with more parts is slower to sort by.
+//
+// Each step has a range of places, with two for every row. A sale takes the first of its two, and
+// its returns of that day take the second. In any other step, all the rows take its first place.
+fn place_in_day(rows: [Movement], at: Size, step: Step) -> Int {
+  proved require at < rows.size
+
+  first = Int(step) * 2 * rows.size
+  if step is not :sales_with_their_returns { return first }
+
+  row = rows[at]
+  first + if row.kind is :sale { 2 * at } else { 2 * row.original + 1 }
+}
+
 // Returns the rows' turns, by product, and then in the order that they count. The sort is stable,
 // so those that tie go by row.
 fn sorted_turns(rows: [Movement]) -> List<Turn> {
@@ -133,7 +137,7 @@ fn sorted_turns(rows: [Movement]) -> List<Turn> {
   }
 
   var turns = List.filled_by(rows.size, at => Turn(rows, at))
-  turns.sort_by(turn => (turn.product, turn.date, Int(turn.step), turn.sale, turn.follows_sale))
+  turns.sort_by(turn => (turn.product, turn.date, turn.place))
   turns
 }
 
