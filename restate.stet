@@ -6,7 +6,7 @@ must not panic
 import ./src/books
 import ./src/calendar { Month, month_of }
 import ./src/costing
-import ./src/fifo
+import ./src/fifo { Line }
 import ./src/ledger
 import ./src/movements { Kind, Money, Movement, Movements, are_linked, is_return }
 import ./src/price_index {
@@ -214,104 +214,23 @@ export fn restate(
   }
 
   rows = in_closing_money(movements.rows(closing), series, closing)
-  proof price_index.good_series_are_used(series)
-  prove exact == fifo.exact(rows)
-  prove are_linked(rows)
-    and ledger.are_checked(exact)
-    and has_no_returns == ledger.has_no_returns(exact)
-  prove every at, row in rows {
-    row.kind == movements.kinds[at]
-      and row.product == movements.products[at]
-      and row.date == movements.dates[at]
-  }
-
-  prove every at, row in rows {
-    price_index.follows_own_series(
-      row.amount.units,
-      movements.amounts[at].units,
-      series,
-      movements.dates[at] / 100,
-      closing,
-    )
-  } by {
-    price_index.links_cancel(
-      row.amount.units,
-      movements.amounts[at].units,
-      series,
-      movements.dates[at] / 100,
-      closing,
-    )
-  }
-
-  prove every product: Int, date: Int {
-    movements.units_added(product, date) == ledger.units_added(exact, product, date)
-  }
-
-  prove every at, row in exact {
-    if has_no_returns and row.kind is :sale and ledger.is_good_before(exact, at) {
-      0 <= ledger.cost(exact, at) <= costing.cost(exact, at, row.quantity)
-        and (not ledger.is_short(exact, at)
-          or (costing.is_first_unfilled(exact, at) and movements.held(row.product, row.date) < 0))
-    }
-  } by {
-    ledger.sale_agrees(exact, at)
-    if ledger.is_short(exact, at) { ledger.first_short_agrees(exact, at) }
-  }
+  proof books.rows_agree(rows, movements, series, closing)
+  proof books.series_are_followed(rows, movements, series, closing)
+  proof books.refusals_agree(exact)
 
   lines = fifo.match_movements(rows)
-  prove ledger.are_good(exact)
-  prove every at, line in lines {
-    (if is_return(rows[at].kind) {
-      -Int.max_value() <= line.cost.units <= 0
-    } else {
-      line.cost >= 0
-    }) and 0 <= line.stock_value <= if rows[at].kind is :purchase { line.cost } else { 0 }
-  } by {
-    books.figures_are_in_range(exact, at)
-  }
+  proof books.lines_are_in_range(exact, lines)
 
   // Nothing can fail from here on.
-  for at, line in lines {
-    invariant every row in 0..at {
-      restated_costs[row] == lines[row].cost
-        and stock_values[row] == lines[row].stock_value
-        and real_margins[row] == margin(rows[row], lines[row].cost)
-    }
-
-    restated_costs[at] = line.cost
-    real_margins[at] = margin(rows[at], line.cost)
-    stock_values[at] = line.stock_value
-  }
-
-  prove books.are_filled(exact, restated_costs, stock_values)
+  write_columns(rows, lines, edit restated_costs, edit real_margins, edit stock_values)
+  proof books.all_columns_balance(movements, exact, restated_costs, stock_values)
   proof books.laws_hold(exact)
-  prove every row in 0..exact.size {
-    movements.returns_against(row) == ledger.returns_against(exact, row)
-  }
-
-  prove every product: Int {
-    movements.total(restated_costs, product, :sale)
-        + movements.total(restated_costs, product, :customer_return)
-        + movements.total(stock_values, product, :purchase)
-      == movements.total(restated_costs, product, :purchase)
-        + movements.total(restated_costs, product, :supplier_return)
-  } by {
-    books.columns_balance(movements, exact, restated_costs, stock_values, product)
-  }
 }
 
-// A return's cost is minus the value of the goods that came back or went back.
-fn margin(row: Movement, cost: Money) -> Money {
-  proved require if is_return(row.kind) { -Int.max_value() <= cost.units <= 0 } else { cost >= 0 }
+// Says what went wrong, in a line for the job's log.
+export fn describe(problem: Problem) -> Text { problem.text() }
 
-  match row.kind {
-    :purchase => 0
-    :sale => row.amount - cost
-    :customer_return => -cost - row.amount
-    :supplier_return => row.amount + cost
-  }
-}
-
+// Whether a row is the original with its amount restated, and no month had to be guessed for that.
 spec fn is_in_closing_money(
   row: Movement,
   original: Movement,
@@ -388,5 +307,46 @@ fn in_closing_money(take rows: List<Movement>, series: [Series], closing: Month)
   rows
 }
 
-// Says what went wrong, in a line for the job's log.
-export fn describe(problem: Problem) -> Text { problem.text() }
+// Writes each row's figures into the caller's columns.
+fn write_columns(
+  rows: [Movement],
+  lines: [Line],
+  edit costs: [Money],
+  edit margins: [Money],
+  edit stock: [Money],
+) {
+  proved require every size in [lines.size, costs.size, margins.size, stock.size] {
+    size == rows.size
+  }
+
+  proved require every at, line in lines { books.has_sign_of(rows[at].kind, line.cost) }
+  claim every at, line in lines {
+    costs[at] == line.cost
+      and margins[at] == margin(rows[at], line.cost)
+      and stock[at] == line.stock_value
+  }
+
+  for at, line in lines {
+    invariant every done in 0..at {
+      costs[done] == lines[done].cost
+        and margins[done] == margin(rows[done], lines[done].cost)
+        and stock[done] == lines[done].stock_value
+    }
+
+    costs[at] = line.cost
+    margins[at] = margin(rows[at], line.cost)
+    stock[at] = line.stock_value
+  }
+}
+
+// A return's cost is minus the value of the goods that came back or went back.
+fn margin(row: Movement, cost: Money) -> Money {
+  proved require books.has_sign_of(row.kind, cost)
+
+  match row.kind {
+    :purchase => 0
+    :sale => row.amount - cost
+    :customer_return => -cost - row.amount
+    :supplier_return => row.amount + cost
+  }
+}

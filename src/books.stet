@@ -2,10 +2,12 @@
 
 part books_proofs
 
+import ./calendar { is_real_month }
 import ./costing
+import ./fifo { Line }
 import ./ledger
-import ./movements { Kind, Money, Movements, is_return }
-import ./price_index { Series, has_month, would_guess }
+import ./movements { Kind, Money, Movement, Movements, are_linked, is_return }
+import ./price_index { Series, has_month, has_no_gap, is_restated, restated_cents, would_guess }
 import ./problem { Problem }
 import ./sums
 import ./valuation { Row }
@@ -19,7 +21,7 @@ pub spec fn restated(movements: Movements, series: [Series], closing: Int) -> [R
     date: movements.dates[row],
     kind: movements.kinds[row],
     quantity: movements.quantities[row],
-    cents: price_index.restated_cents(
+    cents: restated_cents(
       movements.amounts[row].units,
       series,
       movements.dates[row] / 100,
@@ -39,6 +41,13 @@ pub spec fn implied_amount(kind: Kind, cost: Money, margin: Money) -> Int {
     :purchase | :sale => cost.units + margin.units
     :customer_return => -cost.units - margin.units
     :supplier_return => margin.units - cost.units
+  }
+}
+
+// Whether the columns have the ledger's figures for these rows.
+pub spec fn are_filled(rows: [Row], costs: [Money], stock: [Money]) -> Bool {
+  costs.size == rows.size and stock.size == rows.size and every at in 0..rows.size {
+    costs[at].units == ledger.cost(rows, at) and stock[at].units == ledger.stock_value(rows, at)
   }
 }
 

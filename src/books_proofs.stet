@@ -2,14 +2,144 @@
 
 part of books
 
-// Whether the columns have the ledger's figures for these rows.
-pub spec fn are_filled(rows: [Row], costs: [Money], stock: [Money]) -> Bool {
-  costs.size == rows.size and stock.size == rows.size and every at in 0..rows.size {
-    costs[at].units == ledger.cost(rows, at) and stock[at].units == ledger.stock_value(rows, at)
+// Whether the rows say just what the columns do, but with each amount in the closing month's money.
+spec fn are_restated(
+  rows: [Movement],
+  movements: Movements,
+  series: [Series],
+  closing: Int,
+) -> Bool {
+  movements.has_size(rows.size) and are_linked(rows) and every at, row in rows {
+    cents = movements.amounts[at].units
+    row.product == movements.products[at]
+      and row.date == movements.dates[at]
+      and row.kind == movements.kinds[at]
+      and row.quantity == movements.quantities[at]
+      and (if is_return(row.kind) {
+        movements.originals.get(at) == row.original
+      } else {
+        row.original == 0
+      })
+      and row.amount.units == restated_cents(cents, series, movements.dates[at] / 100, closing)
   }
 }
 
-pub proof fn columns_balance(
+// Such rows are the caller's books, so what the ledger says of one holds of the other.
+pub proof fn rows_agree(rows: [Movement], movements: Movements, series: [Series], closing: Int) {
+  require are_restated(rows, movements, series, closing)
+
+  spec exact = restated(movements, series, closing)
+  claim exact == fifo.exact(rows) and ledger.are_checked(exact)
+  claim ledger.has_no_returns(exact) == every kind in movements.kinds { not is_return(kind) }
+  claim every product: Int, date: Int {
+    movements.units_added(product, date) == ledger.units_added(exact, product, date)
+  }
+
+  claim every row in 0..exact.size {
+    movements.returns_against(row) == ledger.returns_against(exact, row)
+  }
+}
+
+// Good series are all used, and an amount that's restated by them follows its own.
+pub proof fn series_are_followed(
+  rows: [Movement],
+  movements: Movements,
+  series: [Series],
+  closing: Int,
+) {
+  require price_index.are_good(series), has_month(series, closing), is_real_month(closing)
+  require movements.has_size(rows.size)
+  require every at, row in rows {
+    month = movements.dates[at] / 100
+    is_real_month(month)
+      and month <= closing
+      and has_month(series, month)
+      and has_no_gap(series, month, closing)
+      and is_restated(row.amount.units, movements.amounts[at].units, series, month, closing)
+  }
+
+  claim price_index.are_all_used(series)
+  claim every at, row in rows {
+    price_index.follows_own_series(
+      row.amount.units,
+      movements.amounts[at].units,
+      series,
+      movements.dates[at] / 100,
+      closing,
+    )
+  } by {
+    price_index.links_cancel(
+      row.amount.units,
+      movements.amounts[at].units,
+      series,
+      movements.dates[at] / 100,
+      closing,
+    )
+  }
+
+  price_index.good_series_are_used(series)
+}
+
+// Without returns, the two rules agree on a sale that may be refused.
+pub proof fn refusals_agree(rows: [Row]) {
+  require ledger.are_checked(rows)
+  claim every at, row in rows {
+    if ledger.has_no_returns(rows) and row.kind is :sale and ledger.is_good_before(rows, at) {
+      0 <= ledger.cost(rows, at) <= costing.cost(rows, at, row.quantity)
+        and (not ledger.is_short(rows, at)
+          or (costing.is_first_unfilled(rows, at)
+            and ledger.units_added(rows, row.product, row.date).sum() < 0))
+    }
+  } by {
+    ledger.sale_agrees(rows, at)
+    if ledger.is_short(rows, at) { ledger.first_short_agrees(rows, at) }
+  }
+}
+
+// Whether a cost is on the side of 0 that its kind calls for, so that a margin can't overflow.
+pub spec fn has_sign_of(kind: Kind, cost: Money) -> Bool {
+  if is_return(kind) { -Int.max_value() <= cost.units <= 0 } else { cost >= 0 }
+}
+
+// Once every row has been matched, the books are good and their figures are in range.
+pub proof fn lines_are_in_range(rows: [Row], lines: [Line]) {
+  require ledger.are_checked(rows), lines.size == rows.size
+  require every at, line in lines { fifo.is_final(rows, at, line) }
+  claim ledger.are_good(rows)
+  claim every at, line in lines {
+    has_sign_of(rows[at].kind, line.cost)
+      and 0 <= line.stock_value <= if rows[at].kind is :purchase { line.cost } else { 0 }
+  } by {
+    figures_are_in_range(rows, at)
+  }
+}
+
+// The ledger's figures balance for every product.
+pub proof fn all_columns_balance(
+  movements: Movements,
+  rows: [Row],
+  costs: [Money],
+  stock: [Money],
+) {
+  require ledger.are_checked(rows), are_filled(rows, costs, stock)
+  require every at, row in rows {
+    movements.products.get(at) == row.product and movements.kinds.get(at) == row.kind
+  }
+
+  claim every product: Int { balances(movements, costs, stock, product) } by {
+    columns_balance(movements, rows, costs, stock, product)
+  }
+}
+
+spec fn balances(movements: Movements, costs: [Money], stock: [Money], product: Int) -> Bool {
+  movements.total(costs, product, :sale)
+      + movements.total(costs, product, :customer_return)
+      + movements.total(stock, product, :purchase)
+    == movements.total(costs, product, :purchase)
+      + movements.total(costs, product, :supplier_return)
+}
+
+proof fn columns_balance(
   movements: Movements,
   rows: [Row],
   costs: [Money],
@@ -21,11 +151,7 @@ pub proof fn columns_balance(
     movements.products.get(at) == row.product and movements.kinds.get(at) == row.kind
   }
 
-  claim movements.total(costs, product, :sale)
-      + movements.total(costs, product, :customer_return)
-      + movements.total(stock, product, :purchase)
-    == movements.total(costs, product, :purchase)
-      + movements.total(costs, product, :supplier_return)
+  claim balances(movements, costs, stock, product)
 
   ledger.no_cent_is_lost(rows, product)
   ledger.stays_in_bounds(rows, product, rows.size)
@@ -45,7 +171,7 @@ pub proof fn columns_balance(
   sums.three_sums_add_up(sales, taken_back, ledger.rises(rows, product), bought)
 }
 
-pub proof fn figures_are_in_range(rows: [Row], at: Int) {
+proof fn figures_are_in_range(rows: [Row], at: Int) {
   require ledger.are_checked(rows), 0 <= at < rows.size
   claim if is_return(rows[at].kind) {
     ledger.cost(rows, at) <= 0
