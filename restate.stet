@@ -8,7 +8,7 @@ import ./src/calendar { Month, month_of }
 import ./src/costing
 import ./src/fifo { Line }
 import ./src/ledger
-import ./src/movements { Kind, Money, Movement, Movements, are_linked, is_return }
+import ./src/movements { Money, Movement, Movements, is_return }
 import ./src/price_index {
   Ratio, Series, has_month, has_no_gap, is_factor, is_restated, restated_cents,
 }
@@ -32,7 +32,8 @@ export fn restate(
   edit stock_values: [Money],
 ) fails Problem {
   spec exact = books.restated(movements, series, closing)
-  spec has_no_returns = every kind in movements.kinds { not is_return(kind) }
+
+  // ---- The figures ----
 
   // **No cent is lost or made up.**
   claim if succeeds {
@@ -57,28 +58,6 @@ export fn restate(
       }
     }
   }
-
-  // **A refused call changes nothing.**
-  claim if fails {
-    restated_costs == old restated_costs
-      and real_margins == old real_margins
-      and stock_values == old stock_values
-  }
-
-  // **A missing index month is never guessed.**
-  claim if succeeds {
-    has_month(series, closing) and every date in movements.dates { has_month(series, date / 100) }
-  }
-
-  // Nor is a missing change taken to be 0.
-  claim if succeeds {
-    every date in movements.dates { has_no_gap(series, date / 100, closing) }
-  }
-
-  claim if fails :missing_month(month) { not has_month(series, month) }
-
-  // **No series is ignored,** unless it lists just one month, and so says nothing of inflation.
-  claim if succeeds { price_index.are_all_used(series) }
 
   // **Right to the nearest cent.** A purchase has no margin, so this is its cost. For a sale, it's
   // what the sale brought in, and for a return, it's the refund.
@@ -143,6 +122,42 @@ export fn restate(
     }
   }
 
+  // ---- Refusals ----
+
+  // **A refused call changes nothing.**
+  claim if fails {
+    restated_costs == old restated_costs
+      and real_margins == old real_margins
+      and stock_values == old stock_values
+  }
+
+  // **Good books are accepted, and bad ones aren't.** A refusal names a problem that's really
+  // there.
+  spec outputs_fit = every column in [restated_costs.size, real_margins.size, stock_values.size] {
+    column == movements.dates.size
+  }
+
+  claim if not outputs_fit { fails :uneven_columns }
+  claim if outputs_fit and fails problem { books.has_problem(movements, series, closing, problem) }
+  claim if succeeds {
+    every problem: Problem { not books.has_problem(movements, series, closing, problem) }
+  }
+
+  // **A missing index month is never guessed.**
+  claim if succeeds {
+    has_month(series, closing) and every date in movements.dates { has_month(series, date / 100) }
+  }
+
+  // Nor is a missing change taken to be 0.
+  claim if succeeds {
+    every date in movements.dates { has_no_gap(series, date / 100, closing) }
+  }
+
+  claim if fails :missing_month(month) { not has_month(series, month) }
+
+  // **No series is ignored,** unless it lists just one month, and so says nothing of inflation.
+  claim if succeeds { price_index.are_all_used(series) }
+
   // **Only what's held can be sold or sent back.**
   claim if succeeds {
     every product: Int, date: Int { movements.held(product, date) >= 0 }
@@ -152,20 +167,14 @@ export fn restate(
   // the lowest product.
   claim if fails :not_held(row) | :too_many_returned(row) { ledger.is_good_before(exact, row) }
 
-  // Without returns, a sale is only called short if its day ends below zero, and it's the first
-  // whose last unit hadn't been bought.
-  claim if has_no_returns and fails :not_held(row) {
-    movements.kinds[row] is :sale
-      and movements.held(movements.products[row], movements.dates[row]) < 0
-  }
+  // **Every call ends.**
+  claim terminates
 
-  claim if has_no_returns and fails :not_held(row) { costing.is_first_unfilled(exact, row) }
-  claim if has_no_returns and succeeds {
-    every at in 0..exact.size { not costing.is_unfilled(exact, at) }
-  }
+  // ---- Also, in books without returns ----
 
-  // **Oldest first.** Without returns, nothing is taken from a purchase while an older one has any
-  // value left.
+  spec has_no_returns = every kind in movements.kinds { not is_return(kind) }
+
+  // **Oldest first.** Nothing is taken from a purchase while an older one has any value left.
   claim if has_no_returns and succeeds {
     every older in 0..stock_values.size {
       every newer in 0..stock_values.size {
@@ -176,8 +185,8 @@ export fn restate(
     }
   }
 
-  // **A sale costs what its own units did.** Without returns, the nth that's sold is the nth that
-  // was bought, and that cost is the only one that can overflow.
+  // **A sale costs what its own units did.** The nth that's sold is the nth that was bought, and
+  // that cost is the only one that can overflow.
   claim if has_no_returns and succeeds {
     every at, row in exact {
       if row.kind is :purchase {
@@ -193,20 +202,19 @@ export fn restate(
       or (exact[at].kind is :sale and costing.cost(exact, at, exact[at].quantity) >= 1 << 63)
   }
 
-  // **Good books are accepted, and bad ones aren't.** A refusal names a problem that's really
-  // there.
-  spec outputs_fit = every column in [restated_costs.size, real_margins.size, stock_values.size] {
-    column == movements.dates.size
+  // **A sale is only called short if its day ends below zero,** and it's the first whose last unit
+  // hadn't been bought.
+  claim if has_no_returns and fails :not_held(row) {
+    movements.kinds[row] is :sale
+      and movements.held(movements.products[row], movements.dates[row]) < 0
   }
 
-  claim if not outputs_fit { fails :uneven_columns }
-  claim if outputs_fit and fails problem { books.has_problem(movements, series, closing, problem) }
-  claim if succeeds {
-    every problem: Problem { not books.has_problem(movements, series, closing, problem) }
+  claim if has_no_returns and fails :not_held(row) { costing.is_first_unfilled(exact, row) }
+  claim if has_no_returns and succeeds {
+    every at in 0..exact.size { not costing.is_unfilled(exact, at) }
   }
 
-  // Every call ends.
-  claim terminates
+  // ---- The work ----
 
   size = restated_costs.size
   if not movements.has_size(size) or real_margins.size != size or stock_values.size != size {
