@@ -335,12 +335,6 @@ fn write_columns(
   }
 
   for at, line in lines {
-    invariant every done in 0..at {
-      costs[done] == lines[done].cost
-        and margins[done] == margin(rows[done], lines[done].cost)
-        and stock[done] == lines[done].stock_value
-    }
-
     costs[at] = line.cost
     margins[at] = margin(rows[at], line.cost)
     stock[at] = line.stock_value

@@ -6,7 +6,6 @@
 
 part costing_proofs
 
-import ./sums
 import ./valuation { Row, share }
 
 // Whether two rows are of one product and kind, and `a` has the earlier date, or else is the
